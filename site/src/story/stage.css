@@ -1,0 +1,26 @@
+#stage { display: flex; flex-direction: column; gap: 0.6rem; height: 100%; padding: 1rem 1.5rem 1.4rem 1rem }
+
+header { display: flex; align-items: center; justify-content: space-between; gap: 0.5rem; padding-left: 0.4rem }
+.date { margin: 0; font: 700 1.5rem/1.1 var(--font-heading) }
+dl { display: flex; gap: 2rem; margin: 0; text-align: right }
+dl div { position: relative; min-width: 3.6rem }
+dt { font-size: 0.72rem; color: var(--soft-ink); white-space: nowrap }
+dd { margin: 0; font-size: 1.5rem; font-weight: 700; line-height: 1.1; font-variant-numeric: tabular-nums }
+
+/* The three figures read as a sum. */
+dl div + div::before { content: "÷"; position: absolute; right: calc(100% + 0.6rem); bottom: 0; color: var(--soft-ink); font-size: 1.1rem }
+dl div:last-child::before { content: "=" }
+
+figure { display: flex; flex: 5; flex-direction: column; min-height: 0; margin: 0 }
+figcaption { display: flex; align-items: baseline; justify-content: space-between; gap: 0.5rem; margin: 0 0 0.55rem 0.4rem; font-size: 0.85rem }
+figcaption span { color: var(--soft-ink); font-size: 0.75rem }
+
+@media (max-width: 56rem) {
+  #stage { gap: 0.3rem; padding: 0.5rem 1.1rem 0.8rem 0.3rem; border-width: 0 0 1px; border-radius: 0 }
+  .date, dd { font-size: 1rem }
+  dl { gap: 1.1rem }
+  dl div { min-width: 2.6rem }
+  dl div + div::before { right: calc(100% + 0.2rem); font-size: 0.8rem }
+  figcaption { margin-bottom: 0.4rem; font-size: 0.75rem; line-height: 1.2 }
+  figcaption span, dt { font-size: 0.66rem }
+}
