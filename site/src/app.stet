@@ -1,10 +1,9 @@
 import widgets/tooltips
-import ./rules/calendar
-import ./story/stage { Stage }
+import ./story/story { Story }
 
 view Page() {
-  <main style.height="100dvh">
-    <Stage month={calendar.last_past_month}/>
+  <main>
+    <Story/>
     <tooltips.Tooltips/>
   </main>
 }

@@ -3,13 +3,15 @@ import ../charts/plot { MonthAxis, Plot }
 import ../charts/rate_line { RateLine }
 import ../charts/sales_chart { SalesChart }
 import ../rules/books { Books }
-import ../rules/calendar { Month }
+import ../rules/calendar
 import ../sketch
+import ./steps { Step }
 
 const top_percent = 30
 
-pub view Stage(month: Month) {
-  live books = Books(sketch.company, month)
+pub view Stage(step: Step) {
+  live month = step.viewed()
+  live books = Books(sketch.company, @month)
 
   <div id="stage" class="sheet">
     <Figures books={@books}/>
@@ -19,7 +21,7 @@ pub view Stage(month: Month) {
         <span><i class="swatch striped sales-ink"></i>"Incomplete: trials still running"</span>
       </figcaption>
       <SalesChart plan={sketch.plan} books={@books}></SalesChart>
-      <MonthAxis current={month}/>
+      <MonthAxis current={@month}/>
     </figure>
     <figure class="rates">
       <figcaption>
@@ -29,9 +31,9 @@ pub view Stage(month: Month) {
       <Plot top={top_percent} ticks={[0, 10, 20, 30]} unit="%">
         <RateLine
           class="headline returns-ink"
-          rates={sketch.headlines[..=month]}
+          rates={sketch.headlines[..=@month]}
           top={top_percent}
-          labeled={month}
+          labeled={@month}
         />
       </Plot>
     </figure>

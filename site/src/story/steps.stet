@@ -1,0 +1,38 @@
+// The story's steps, and which of them the reader has scrolled to.
+import page
+import ../rules/calendar { FutureMonth, Month }
+
+pub type Step = past | month(FutureMonth)
+
+const steps: List<Step> =
+  [Step.past] + List.filled_by(12, i => Step.month(calendar.first_future_month + i))
+
+pub fn Step.id(self) -> HtmlName {
+  match self {
+    :past => "step-past"
+    :month(month) => "step-{month}"
+  }
+}
+
+// The month whose books are on the stage.
+pub fn Step.viewed(self) -> Month {
+  match self {
+    :past => calendar.last_past_month
+    :month(month) => month
+  }
+}
+
+pub var current = Step.past
+
+// A step takes over when its top passes the line that the style sheet has placed.
+fn step_in_view() -> Step {
+  line = page.rect("#reading-line")?.y else return :past
+  steps.last_where(step => page.rect("#{step.id()}") is some(box) and box.y <= line) else :past
+}
+
+task follow_scrolling {
+  loop {
+    await Window.wait_for(["scroll", "resize"])
+    @current = step_in_view()
+  }
+}

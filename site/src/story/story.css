@@ -1,0 +1,46 @@
+.story {
+  --line: 55dvh;
+  display: grid; grid-template-columns: minmax(19rem, 24rem) minmax(0, 1fr); gap: 3rem;
+  max-width: 84rem; margin: 0 auto; padding: 0 2rem;
+}
+
+#reading-line { position: fixed; top: var(--line) }
+
+.pinned { position: sticky; top: 0; grid-area: 1 / 2; align-self: start; height: 100dvh; max-height: 60rem; padding: 1.5rem 0 }
+.cards { grid-area: 1 / 1; padding: 16dvh 0 10dvh }
+
+.step { min-height: 46dvh; padding-bottom: 3rem; scroll-margin-top: 16dvh; opacity: 0.3; transition: opacity 250ms }
+.step.tall { min-height: 84dvh }
+.step.current, .step:focus-within { opacity: 1 }
+
+.words { display: grid; gap: 0.9rem; font-size: 1.05rem; line-height: 1.55 }
+.words > * { margin: 0 }
+h2 { font-size: 2rem; line-height: 1.1 }
+h3 { font-size: 3.2rem; line-height: 0.9 }
+h3.delighted { color: var(--forecast) }
+h3.worried { color: var(--guess) }
+h3.alarmed, h3.panicked { color: var(--returns) }
+
+blockquote { display: flex; align-items: end; gap: 0.6rem; padding: 0; border: 0; color: inherit }
+blockquote p {
+  margin: 0; padding: 0.55rem 0.9rem; border: 1px solid var(--rule); border-radius: 16px 16px 16px 4px;
+  background: var(--sheet); font-size: 0.95rem; line-height: 1.35;
+}
+blockquote small { display: block; font-size: 0.72rem; color: var(--soft-ink) }
+.face { display: grid; flex: none; place-items: center; width: 2rem; height: 2rem; border-radius: 50%; color: #20223c; font-size: 0.85rem; font-weight: 700 }
+.maya { background: #f6c9a8 }
+.dev { background: #bfe3d4 }
+.ruth { background: #cfd2f7 }
+.otis { background: #f3df9b }
+
+/* On a narrow screen the stage is on top, and the cards slide under it. */
+@media (max-width: 56rem) {
+  .story { --line: 80dvh; display: block; padding: 0 }
+  .pinned { z-index: 2; height: 56dvh; padding: 0 }
+  .cards { max-width: 36rem; margin: 0 auto; padding: 1rem 1.1rem 0 }
+  .step { min-height: 40dvh; scroll-margin-top: 58dvh }
+  .step.tall { min-height: 60dvh }
+  .words { gap: 0.55rem; font-size: 0.95rem; line-height: 1.45 }
+  h2 { font-size: 1.4rem }
+  h3 { font-size: 2.2rem }
+}

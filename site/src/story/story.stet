@@ -1,0 +1,63 @@
+// The first chapter, in which cards scroll past the stage and move it through the year.
+import ../rules/books { Books }
+import ../rules/calendar { FutureMonth, first_future_month, last_past_month, month_count }
+import ../sketch
+import ./narration { Remark, says }
+import ./stage { Stage }
+import ./steps { Step }
+
+pub view Story() {
+  <section class="story" aria-label="A year at the mattress company">
+    <div id="reading-line"></div>
+    <div class="pinned"><Stage step={steps.current}/></div>
+    <div class="cards">
+      <PastCard/>
+      for month in first_future_month..month_count { <MonthCard month={month}/> }
+    </div>
+  </section>
+}
+
+view Card(step: Step, children: view(), ...article) {
+  <article id={step.id()} class="step" class.current={steps.current == step} ...>
+    <div class="words">children()</div>
+  </article>
+}
+
+view Message(remark: Remark) {
+  <blockquote>
+    <span class="face {remark.speaker.name}" aria-hidden="true">
+      {remark.speaker.who.first_bytes(1)}
+    </span>
+    <p><small><b>{remark.speaker.who}</b>", {remark.speaker.job}"</small>{remark.words}</p>
+  </blockquote>
+}
+
+view PastCard() {
+  live headline = sketch.headlines[last_past_month]?.label() else ""
+
+  <Card step={:past} class="tall">
+    <p class="kicker">"New Year's Eve, 2026"</p>
+    <h2>"Everyone at Drowse is sleeping well"</h2>
+    <p>
+      "Drowse sells one mattress, online. You get " <b>"a hundred nights"</b>
+      " to try it, and can send it back on any of them. Sales have grown by 40% a month."
+    </p>
+    <p>
+      "Each month, the staff divide the mattresses that came back by the mattresses that went out. "
+      "This " <b class="returns-ink">"headline rate"</b> " has settled at {@headline}."
+    </p>
+    <Message remark={says(:maya, "Only 8% come back. We have built the perfect mattress. 🎉")}/>
+  </Card>
+}
+
+view MonthCard(month: FutureMonth) {
+  live headline = sketch.headlines[month]
+  live mood = narration.mood_of(@headline)
+
+  <Card step={:month(month)}>
+    <p class="kicker">"{calendar.name_and_year(month)} · {@mood.label}"</p>
+    <h3 class={@mood.name}>{@headline?.label() else "No rate"}</h3>
+    <p class="account">{narration.account(Books(sketch.company, month))}</p>
+    if narration.remark(sketch.headlines, month) is some(remark) { <Message remark={remark}/> }
+  </Card>
+}
