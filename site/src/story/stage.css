@@ -15,8 +15,13 @@ figure { display: flex; flex: 5; flex-direction: column; min-height: 0; margin: 
 figcaption { display: flex; align-items: baseline; justify-content: space-between; gap: 0.5rem; margin: 0 0 0.55rem 0.4rem; font-size: 0.85rem }
 figcaption span { color: var(--soft-ink); font-size: 0.75rem }
 
+.returns { position: relative; flex: 3.4; margin: -0.5rem 0 0.5rem }
+.returns figcaption { position: absolute; top: 0.5rem; right: 0 }
+.returns .on-left { right: auto; left: 0 }
+
 @media (max-width: 56rem) {
   #stage { gap: 0.3rem; padding: 0.5rem 1.1rem 0.8rem 0.3rem; border-width: 0 0 1px; border-radius: 0 }
+  .returns { margin: -0.2rem 0 0.3rem }
   .date, dd { font-size: 1rem }
   dl { gap: 1.1rem }
   dl div { min-width: 2.6rem }

@@ -1,4 +1,5 @@
 // The charts that stay in view while the story scrolls past.
+import ../charts/piles { Piles }
 import ../charts/plot { MonthAxis, Plot }
 import ../charts/rate_line { RateLine }
 import ../charts/sales_chart { SalesChart }
@@ -22,6 +23,13 @@ pub view Stage(step: Step) {
       </figcaption>
       <SalesChart plan={sketch.plan} books={@books}></SalesChart>
       <MonthAxis current={@month}/>
+    </figure>
+    <figure class="returns">
+      // The caption keeps to the side that the routes aren't on.
+      <figcaption class.on-left={@month > 10}>
+        <b class="returns-ink">"Mattresses sent back"</b>
+      </figcaption>
+      <Piles books={@books}/>
     </figure>
     <figure class="rates">
       <figcaption>
