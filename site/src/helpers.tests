@@ -1,4 +1,5 @@
 import test_tabs { BrowserTab, css, wait }
+import ./rules/calendar
 
 // Scrolls, as a reader would, until a step's card is being read. The wheel is turned over the
 // stage.
@@ -8,5 +9,22 @@ pub fn scroll_to_step(tab: BrowserTab, name: Str) {
   wait(100ms)
 }
 
-// The name that a screen reader is given for an element.
-pub fn label_of(tab: BrowserTab, selector: Str) -> Text { tab.name_of(css(selector)) }
+// Drags across a pad. Columns count from 0 for January, and heights are percentages of the pad's.
+pub fn draw(tab: BrowserTab, pad: Str, points: [(Int, F64)]) {
+  for i, (column, height) in points {
+    tab.point_at(pad, F64(column) + 0.5, 100.0 - height)
+    if i == 0 { tab.pointer_down() }
+  }
+
+  tab.pointer_up()
+}
+
+// The sales of 2027, as the stage's bars give them.
+pub fn sales_shown(tab: BrowserTab) -> List<Text> {
+  List.filled_by(12, i => {
+    name =
+      tab.name_of(css(`#stage .sales-bar[aria-label^="` + calendar.name_and_year(i + 6) + `"]`))
+    (_, after) = name.cut_text(": ")
+    (after else "").cut_text(", ").0
+  })
+}

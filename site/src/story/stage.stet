@@ -5,6 +5,7 @@ import ../charts/rate_line { RateLine }
 import ../charts/sales_chart { SalesChart }
 import ../rules/books { Books }
 import ../rules/calendar
+import ../sales_controls { SalesPad }
 import ../sketch
 import ./steps { Step }
 
@@ -21,7 +22,9 @@ pub view Stage(step: Step) {
         <b class="sales-ink">"Mattresses sold"</b>
         <span><i class="swatch striped sales-ink"></i>"Incomplete: trials still running"</span>
       </figcaption>
-      <SalesChart plan={sketch.plan} books={@books}></SalesChart>
+      <SalesChart plan={sketch.plan} books={@books}>
+        if step == :sales { <SalesPad/> }
+      </SalesChart>
       <MonthAxis current={@month}/>
     </figure>
     <figure class="returns">

@@ -2,14 +2,15 @@
 import page
 import ../rules/calendar { FutureMonth, Month }
 
-pub type Step = past | month(FutureMonth)
+pub type Step = past | sales | month(FutureMonth)
 
 const steps: List<Step> =
-  [Step.past] + List.filled_by(12, i => Step.month(calendar.first_future_month + i))
+  [Step.past, Step.sales] + List.filled_by(12, i => Step.month(calendar.first_future_month + i))
 
 pub fn Step.id(self) -> HtmlName {
   match self {
     :past => "step-past"
+    :sales => "step-sales"
     :month(month) => "step-{month}"
   }
 }
@@ -17,7 +18,7 @@ pub fn Step.id(self) -> HtmlName {
 // The month whose books are on the stage.
 pub fn Step.viewed(self) -> Month {
   match self {
-    :past => calendar.last_past_month
+    :past | :sales => calendar.last_past_month
     :month(month) => month
   }
 }

@@ -1,6 +1,7 @@
 // The first chapter, in which cards scroll past the stage and move it through the year.
 import ../rules/books { Books }
 import ../rules/calendar { FutureMonth, first_future_month, last_past_month, month_count }
+import ../sales_controls { Shapes }
 import ../sketch
 import ./narration { Remark, says }
 import ./stage { Stage }
@@ -12,6 +13,7 @@ pub view Story() {
     <div class="pinned"><Stage step={steps.current}/></div>
     <div class="cards">
       <PastCard/>
+      <SalesCard/>
       for month in first_future_month..month_count { <MonthCard month={month}/> }
     </div>
   </section>
@@ -47,6 +49,18 @@ view PastCard() {
       "This " <b class="returns-ink">"headline rate"</b> " has settled at {@headline}."
     </p>
     <Message remark={says(:maya, "Only 8% come back. We have built the perfect mattress. 🎉")}/>
+  </Card>
+}
+
+view SalesCard() {
+  <Card step={:sales} class="tall">
+    <p class="kicker">"Your turn"</p>
+    <h2>"Draw next year's sales"</h2>
+    <p>
+      "Drag across the " <b class="sales-ink">"sales chart"</b>
+      ", or start from one of these. Nothing grows by 40% a month for long."
+    </p>
+    <Shapes/>
   </Card>
 }
 

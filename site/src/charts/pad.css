@@ -1,0 +1,22 @@
+.pad {
+  position: absolute; top: 0; right: 0; width: calc(100% * 12 / 18); height: 100%;
+  border-radius: 6px 6px 0 0; outline: 2px dashed color-mix(in srgb, currentColor 55%, transparent); outline-offset: 0;
+  background: color-mix(in srgb, currentColor 6%, transparent);
+  cursor: crosshair; touch-action: none; user-select: none;
+}
+.pad:focus-visible { outline: 2px solid currentColor }
+
+.cursor { fill: currentColor; opacity: 0 }
+.pad:is(:hover, :focus-visible) .cursor { opacity: 0.12 }
+
+.readout {
+  display: none; position: absolute; z-index: 1; translate: -50% -8px; padding: 0.1em 0.45em;
+  border: 1px solid; border-radius: 6px; background: var(--sheet); font-size: 0.8rem; pointer-events: none;
+}
+.pad:is(:hover, :active, :focus-visible) ~ .readout { display: block }
+
+.hint {
+  position: absolute; top: 0.6rem; right: 0.6rem; padding: 0.25em 0.8em; border: 1.5px solid; border-radius: 2em;
+  background: var(--sheet); font-size: 0.85rem; font-weight: 700; pointer-events: none;
+}
+.pad:is(:hover, :active, :focus-visible) ~ .hint { opacity: 0 }

@@ -1,0 +1,103 @@
+// A surface over the months of 2027, to draw on with a pointer or the arrow keys.
+import ../rules/calendar { FutureMonth, first_future_month, last_month }
+import ../rules/stroke { Mark, Scale }
+import ./plot
+
+// Only the pointer that began a stroke can go on with it.
+data Pen { pointer: Int, at: Mark }
+
+// `values` has one entry for each month of 2027, and the keys start a blank one at `start`.
+pub view Pad(
+  label: Str,
+  scale: Scale,
+  values: [Int?],
+  start: Int = 0,
+  unit: Str = "",
+  hint: Str = "",
+  on.draw: List<Mark>,
+  ...div,
+) {
+  var pen: Pen? = none
+  var month: FutureMonth = first_future_month
+  live value = values[@month - first_future_month]
+  live reading = if @value is some(known) { "{known.with_commas()}{unit}" } else { "blank" }
+
+  fn mark_under(event: PointerEvent) -> Mark {
+    scale.mark_at(event.x / event.width, 1.0 - event.y / event.height)
+  }
+
+  fn put_down(event: PointerEvent) {
+    if event.button != 0 { return }
+    mark = mark_under(event)
+    @pen = Pen { pointer: event.id, at: mark }
+    @month = mark.month
+    on.draw([mark])
+  }
+
+  fn move(event: PointerEvent) {
+    mark = mark_under(event)
+    if @pen is some(held) {
+      if held.pointer != event.id or held.at == mark { return }
+      on.draw(scale.line(held.at, mark))
+      @pen = Pen { pointer: event.id, at: mark }
+    }
+
+    @month = mark.month
+  }
+
+  fn lift(event: PointerEvent) {
+    if @pen?.pointer == event.id { @pen = none }
+  }
+
+  fn nudge(steps: Int) {
+    moved = (@value else start) + steps * scale.step
+    on.draw([Mark { month: @month, value: moved.clamp(0, scale.top) }])
+  }
+
+  fn press(event: KeyEvent) {
+    if event.alt or event.ctrl or event.meta { return }
+    match event.key {
+      "ArrowLeft" => @month = max(@month - 1, first_future_month)
+      "ArrowRight" => @month = min(@month + 1, last_month)
+      "ArrowUp" => nudge(1)
+      "ArrowDown" => nudge(-1)
+      "PageUp" => nudge(10)
+      "PageDown" => nudge(-10)
+      else => return
+    }
+
+    event.prevent_default()
+  }
+
+  <div ...>
+    <svg
+      class="pad"
+      viewBox="0 0 12 100"
+      preserveAspectRatio="none"
+      tabindex="0"
+      role="slider"
+      aria-label={label}
+      aria-description="Left and right choose a month. Up and down change it."
+      aria-valuemin="0"
+      aria-valuemax={scale.top}
+      aria-valuenow={@value else start}
+      aria-valuetext="{calendar.name(@month)}: {@reading}"
+      on.pointerdown={put_down(event)}
+      on.pointermove={move(event)}
+      on.pointerup={lift(event)}
+      on.pointercancel={lift(event)}
+      on.keydown={press(event)}
+    >
+      <rect class="cursor" x={@month - first_future_month} width="1" height="100"/>
+    </svg>
+    <b
+      class="readout"
+      aria-hidden="true"
+      style.left="{plot.middle_of(@month)}%"
+      style.bottom="{plot.height_of(F64(@value else start), scale.top)}%"
+    >
+      {if @value is none { calendar.short_name(@month) } else { @reading }}
+    </b>
+    if not hint.is_empty() { <span class="hint" aria-hidden="true">{hint}</span> }
+  </div>
+}
