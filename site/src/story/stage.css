@@ -11,9 +11,15 @@ dd { margin: 0; font-size: 1.5rem; font-weight: 700; line-height: 1.1; font-vari
 dl div + div::before { content: "÷"; position: absolute; right: calc(100% + 0.6rem); bottom: 0; color: var(--soft-ink); font-size: 1.1rem }
 dl div:last-child::before { content: "=" }
 
-figure { display: flex; flex: 5; flex-direction: column; min-height: 0; margin: 0 }
+figure { display: flex; flex: 5; flex-direction: column; min-height: 0; margin: 0; transition: flex-grow 300ms }
 figcaption { display: flex; align-items: baseline; justify-content: space-between; gap: 0.5rem; margin: 0 0 0.55rem 0.4rem; font-size: 0.85rem }
 figcaption span { color: var(--soft-ink); font-size: 0.75rem }
+
+/* The chart that's being drawn on gets more room. */
+figure.tall { flex: 8 }
+
+.truth { position: absolute; inset-inline: 0; border-top: 2px solid var(--ink); margin-bottom: -1px }
+.truth b { position: absolute; bottom: 4px; left: 0.4rem; font-size: 0.85rem }
 
 .returns { position: relative; flex: 3.4; margin: -0.5rem 0 0.5rem }
 .returns figcaption { position: absolute; top: 0.5rem; right: 0 }

@@ -2,24 +2,28 @@
 import page
 import ../rules/calendar { FutureMonth, Month }
 
-pub type Step = past | sales | month(FutureMonth)
+pub type Step = past | sales | guess | month(FutureMonth) | verdict | play
 
-const steps: List<Step> =
-  [Step.past, Step.sales] + List.filled_by(12, i => Step.month(calendar.first_future_month + i))
+const months = List.filled_by(12, i => Step.month(calendar.first_future_month + i))
+const steps: List<Step> = [Step.past, Step.sales, Step.guess] + months + [Step.verdict, Step.play]
 
 pub fn Step.id(self) -> HtmlName {
   match self {
     :past => "step-past"
     :sales => "step-sales"
+    :guess => "step-guess"
     :month(month) => "step-{month}"
+    :verdict => "step-verdict"
+    :play => "step-play"
   }
 }
 
 // The month whose books are on the stage.
 pub fn Step.viewed(self) -> Month {
   match self {
-    :past | :sales => calendar.last_past_month
+    :past | :sales | :guess => calendar.last_past_month
     :month(month) => month
+    :verdict | :play => calendar.last_month
   }
 }
 

@@ -1,10 +1,13 @@
 // The first chapter, in which cards scroll past the stage and move it through the year.
 import ../rules/books { Books }
 import ../rules/calendar { FutureMonth, first_future_month, last_past_month, month_count }
+import ../rules/guess
+import ../rules/quality { usual_percent }
 import ../sales_controls { Shapes }
 import ../sketch
 import ./narration { Remark, says }
-import ./stage { Stage }
+import ./stage { Stage, celebrated_percent }
+import ./verdict
 import ./steps { Step }
 
 pub view Story() {
@@ -14,7 +17,10 @@ pub view Story() {
     <div class="cards">
       <PastCard/>
       <SalesCard/>
+      <GuessCard/>
       for month in first_future_month..month_count { <MonthCard month={month}/> }
+      <VerdictCard/>
+      <PlayCard/>
     </div>
   </section>
 }
@@ -64,6 +70,30 @@ view SalesCard() {
   </Card>
 }
 
+view GuessCard() {
+  <Card step={:guess} class="tall">
+    <p class="kicker">"Your turn again"</p>
+    <h2>"Now predict the rate"</h2>
+    <p>
+      "Nothing will change about the mattress, or the people who buy it. Given your sales, draw "
+      <b class="guess-ink">"what you think the headline will do"</b> " on the bottom chart."
+    </p>
+    <div class="row">
+      <button on.click={sketch.predict(List.filled(12, some(celebrated_percent)))}>
+        "It stays at {celebrated_percent}%"
+      </button>
+      <button
+        class="ghost"
+        disabled={sketch.prediction == guess.blank}
+        on.click={sketch.predict(guess.blank)}
+      >
+        "Rub it out"
+      </button>
+    </div>
+    <p class="muted">"Then keep scrolling, and the mattresses will start to come home."</p>
+  </Card>
+}
+
 view MonthCard(month: FutureMonth) {
   live headline = sketch.headlines[month]
   live mood = narration.mood_of(@headline)
@@ -73,5 +103,30 @@ view MonthCard(month: FutureMonth) {
     <h3 class={@mood.name}>{@headline?.label() else "No rate"}</h3>
     <p class="account">{narration.account(Books(sketch.company, month))}</p>
     if narration.remark(sketch.headlines, month) is some(remark) { <Message remark={remark}/> }
+  </Card>
+}
+
+view VerdictCard() {
+  <Card step={:verdict} class="tall">
+    <p class="kicker">"What really happened"</p>
+    <h2>"It was {usual_percent}% all along"</h2>
+    <p class="range">
+      "Of every month's buyers, {usual_percent} in 100 send the mattress back. They just take their time. "
+      {verdict.headline_range(sketch.headlines)}
+    </p>
+    <p class="score">{verdict.on_guess(sketch.prediction, sketch.headlines)}</p>
+  </Card>
+}
+
+view PlayCard() {
+  <Card step={:play} class="tall">
+    <p class="kicker">"Try another year"</p>
+    <h2>"The headline mostly measures growth"</h2>
+    <p>
+      "Redraw the " <b class="sales-ink">"sales"</b> " and watch the "
+      <b class="returns-ink">"headline"</b>
+      " follow. Climbing hides returns, a slump magnifies them, and a long flat stretch tells the truth."
+    </p>
+    <Shapes/>
   </Card>
 }

@@ -1,0 +1,55 @@
+import test_tabs { BrowserTab, css, open_tab }
+import ../helpers { draw, scroll_to_step }
+
+with test_tabs
+
+fn verdict_shown(tab: BrowserTab) -> Text { tab.texts(css("#step-verdict .score")).join("") }
+
+test "the true rate and 2027's headlines stay off the stage while the reader predicts" {
+  tab = open_tab("/")
+  scroll_to_step(tab, "guess")
+  expect tab.count(css("#stage .headline .dot")) == 6 and tab.count(css("#stage .truth")) == 0
+  scroll_to_step(tab, "verdict")
+  expect tab.count(css("#stage .headline .dot")) == 18
+  expect tab.texts(css("#stage .truth")) == ["True rate: 14%"]
+  expect tab.has_text(css("#step-verdict .range"), "everything from 7.7% to 21.9%.")
+}
+
+test "a drawn prediction is shown, and scored over the months that it covers" {
+  tab = open_tab("/")
+  scroll_to_step(tab, "guess")
+  draw(tab, "Your prediction of the headline rate", [(0, 20.0), (2, 40.0)])
+  expect tab.attribute(css(".prediction path"), "d") == "M36.11 80.00L41.67 70.00L47.22 60.00"
+
+  // It said 6, 9 and 12, and the headlines were 8.2, 7.7 and 9.1.
+  expect verdict_shown(tab)
+    == "Over 3 months, your prediction was off by 2.1 points on average. Your biggest miss was March, when you said 12% and it was 9.1%."
+}
+
+test "a prediction can be made with a button, and rubbed out" {
+  tab = open_tab("/")
+  expect tab.is_disabled("Rub it out")
+  tab.click("It stays at 8%")
+  expect verdict_shown(tab)
+    == "Over 12 months, your prediction was off by 6.3 points on average. Your biggest miss was September, when you said 8% and it was 21.9%."
+  tab.click("Rub it out")
+  expect verdict_shown(tab).starts_with("You didn't make a prediction")
+}
+
+test "the keys start a prediction from 8%, and a single month is scored by itself" {
+  tab = open_tab("/")
+  scroll_to_step(tab, "guess")
+  tab.press_in("Your prediction of the headline rate", "up")
+  expect verdict_shown(tab) == "You predicted only January, when you said 9% and it was 8.2%."
+}
+
+test "redrawing sales at the end moves the headline, and a year without sales has none" {
+  tab = open_tab("/")
+  tab.click("It stays at 8%")
+  scroll_to_step(tab, "play")
+  draw(tab, css("#stage .pad"), [(0, 0.4), (11, 0.4)])
+  expect tab.count(css("#stage .headline .dot")) == 6
+  expect tab.texts(css("#stage dd")) == ["0", "0", "none"]
+  expect tab.has_text(css("#step-verdict .range"), "there was no headline at all")
+  expect verdict_shown(tab).starts_with("The months that you predicted had no sales")
+}
