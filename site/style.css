@@ -25,6 +25,9 @@ body { background: var(--paper); color: var(--ink) }
 
 h1, h2, h3 { font-family: var(--font-heading); text-wrap: balance }
 
+button:not(.plain, .ghost, .primary) { border: 1px solid light-dark(#d3ccbd, #454a70); background: var(--sheet) }
+button:not(.plain, .ghost, .primary):enabled:hover { border-color: var(--soft-ink) }
+
 .sales-ink { color: var(--sales) }
 .returns-ink { color: var(--returns) }
 .guess-ink { color: var(--guess) }

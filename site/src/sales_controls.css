@@ -1,5 +1,5 @@
 .shapes { display: flex; flex-wrap: wrap; gap: 0.4rem }
 
-button { gap: 0.5rem; padding-inline: 0.7rem; background: var(--sheet); font-size: 0.85rem }
-button[aria-pressed="true"] { border-color: var(--sales); background: color-mix(in srgb, var(--sales) 14%, var(--sheet)); color: var(--ink) }
+button { gap: 0.5rem; padding-inline: 0.7rem; font-size: 0.85rem }
+.shapes button[aria-pressed="true"] { border-color: var(--sales); background: color-mix(in srgb, var(--sales) 14%, var(--sheet)); color: var(--ink) }
 svg { width: 1.9rem; height: 1.1rem; fill: var(--sales) }
