@@ -54,3 +54,14 @@ button:not(.plain, .ghost, .primary):enabled:hover { border-color: var(--soft-in
 @media (prefers-reduced-motion: no-preference) {
   html { scroll-behavior: smooth }
 }
+
+.chapter { display: grid; grid-template-columns: minmax(0, 1fr); gap: 1.25rem; max-width: 84rem; margin: 0 auto; padding: 3rem 2rem }
+
+.prose { display: grid; gap: 0.9rem; max-width: 44rem; font-size: 1.1rem; line-height: 1.55 }
+.prose > * { margin: 0 }
+.prose h2 { font-size: clamp(1.8rem, 4vw, 2.75rem); line-height: 1.08 }
+
+@media (max-width: 56rem) {
+  .chapter { gap: 1rem; padding: 2rem 0.6rem }
+  .prose { padding-inline: 0.5rem; font-size: 1rem }
+}

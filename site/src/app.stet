@@ -1,4 +1,5 @@
 import ./hero { Hero }
+import ./ledger/ledger { Ledger }
 import widgets/tooltips
 import ./story/story { Story }
 
@@ -6,6 +7,7 @@ view Page() {
   <main>
     <Hero/>
     <Story/>
+    <Ledger/>
     <tooltips.Tooltips/>
   </main>
 }

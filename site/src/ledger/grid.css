@@ -1,0 +1,53 @@
+table { width: 100%; margin: 0; border-collapse: separate; border-spacing: 0; table-layout: auto; font-size: 0.72rem; font-variant-numeric: tabular-nums; line-height: 1 }
+th, td { height: 1.55rem; padding: 0; border: 0; background: none; font-size: inherit; text-align: center; vertical-align: middle; white-space: nowrap }
+th { color: var(--soft-ink); font-weight: 400 }
+button { display: block; width: 100%; height: 100%; min-height: 0; font: inherit; text-align: inherit; color: inherit; cursor: pointer }
+button:disabled { opacity: 0.4; cursor: default }
+
+.titles th, thead .label { color: var(--ink); font-weight: 700 }
+.titles th { text-align: left }
+.label { width: 8%; padding-right: 0.5rem; text-align: right }
+.month { width: 3.85% }
+.total, .sold { width: 5%; padding-right: 0.3rem; text-align: right }
+.rate { padding-left: 0.6rem; text-align: left }
+td.total, .totals td { color: var(--returns); font-weight: 700 }
+td.sold, .sales td { color: var(--sales) }
+.sales td { font-size: 0.9em; font-weight: 400 }
+.headlines td { font-weight: 700 }
+.totals > * { border-top: 1px solid var(--soft-ink) }
+.total { border-left: 1px solid var(--soft-ink) }
+.incomplete { color: var(--soft-ink) }
+.incomplete b { font-weight: 400 }
+.incomplete small { font-size: inherit; font-style: italic }
+
+.cell, td.open { border: 1px solid var(--sheet); background-clip: padding-box }
+.cell { background-color: color-mix(in srgb, var(--returns) calc(12% + var(--strength) * 0.85), transparent); cursor: pointer }
+.cell.strong { color: var(--sheet) }
+.cell.zero { background-color: color-mix(in srgb, var(--ink) 4%, transparent); color: color-mix(in srgb, var(--ink) 25%, transparent) }
+td.open { color: color-mix(in srgb, var(--sales) 55%, transparent); background: repeating-linear-gradient(135deg, currentColor 0 2px, transparent 2px 6px) padding-box }
+
+/* The chosen month's column and row are outlined, and cross on the diagonal. */
+.in-column { --column: inset 2px 0 var(--returns), inset -2px 0 var(--returns) }
+.in-row > * { --row: inset 0 2px var(--ink), inset 0 -2px var(--ink) }
+.in-column, .in-row > * { box-shadow: var(--column, 0 0 transparent), var(--row, 0 0 transparent) }
+.cell.in-column, .in-row .cell, .in-row td.open { border: 0 }
+th.in-column, .in-row th, .headlines .in-column { color: var(--sheet); font-weight: 700 }
+th.in-column, .headlines .in-column { background: var(--returns) }
+.in-row th { background: var(--ink) }
+
+/* A phone has room for the shape and the totals. The chosen month's cells are listed below it. */
+@media (max-width: 44rem) {
+  table { font-size: 0.6rem }
+  th, td { height: 1.15rem }
+  .cell span { font-size: 0 }
+  .month button, tfoot span { display: inline-block; width: auto; padding-block: 0.2rem; writing-mode: vertical-rl }
+  .label { padding-right: 0.2rem; white-space: normal }
+  tbody .label { white-space: nowrap }
+  .month { width: 3.5% }
+  .sold, .swatch { display: none }
+  .total { padding-inline: 0.15rem }
+  .rate { padding-left: 0.15rem }
+  .incomplete small { display: block; font-size: 0.5rem }
+  .in-column { --column: inset 1px 0 var(--returns), inset -1px 0 var(--returns) }
+  .in-row > * { --row: inset 0 1px var(--ink), inset 0 -1px var(--ink) }
+}

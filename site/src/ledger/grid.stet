@@ -1,0 +1,138 @@
+// The triangle, as a heat map. Each margin divides its totals by the same sales.
+import ../rules/books { Books }
+import ../rules/calendar { Month, month_count }
+import ../rules/cohort { Cohort }
+import ../rules/measures
+import ../rules/rate { Rate }
+import ../rules/triangle { Triangle }
+
+// A cell with this many returns has the strongest color.
+const fullest_cell = 260
+
+pub view Grid(books: Books, triangle: Triangle, chosen: Month, on.choose: Month) {
+  <table class="triangle" aria-label="Returns by purchase month and return month">
+    <thead>
+      <tr class="titles">
+        <td></td>
+        <th colspan={month_count} scope="colgroup">"Sent back in →"</th>
+        <td colspan="3"></td>
+      </tr>
+      <tr>
+        <th class="label" scope="col">"Bought in ↓"</th>
+        for month in 0..month_count {
+          <th scope="col" class="month" class.in-column={month == chosen}>
+            // The rows' buttons choose the same months, so the Tab key skips these.
+            <button
+              class="plain"
+              tabindex="-1"
+              aria-label="Sent back in {calendar.name_and_year(month)}"
+              disabled={month > books.month}
+              on.click={on.choose(month)}
+            >
+              {calendar.short_name(month)}
+            </button>
+          </th>
+        }
+        <th class="total" scope="col">"Back"</th>
+        <th class="sold" scope="col">"Sold"</th>
+        <th class="rate" scope="col">"Rate"</th>
+      </tr>
+    </thead>
+    <tbody>
+      for bought in 0..month_count {
+        <tr class.in-row={bought == chosen}>
+          <th scope="row" class="label">
+            <button
+              class="plain"
+              aria-label="Bought in {calendar.name_and_year(bought)}"
+              aria-pressed={bought == chosen}
+              disabled={bought > books.month}
+              on.click={on.choose(bought)}
+            >
+              "{calendar.short_name(bought)} ’{calendar.year(bought) % 100}"
+            </button>
+          </th>
+          if books.cohorts.get(bought) is some(cohort) {
+            <Row
+              cohort={cohort}
+              triangle={triangle}
+              is_incomplete={cohort.is_incomplete(books.today())}
+              chosen={chosen}
+              on.choose={on.choose(value)}
+            />
+          } else {
+            for month in 0..month_count { <td class.in-column={month == chosen}></td> }
+            <td colspan="3"></td>
+          }
+        </tr>
+      }
+    </tbody>
+    <ColumnTotals books={books} triangle={triangle} chosen={chosen}/>
+  </table>
+}
+
+view Row(cohort: Cohort, triangle: Triangle, is_incomplete: Bool, chosen: Month, on.choose: Month) {
+  live total = triangle.by_purchase_month[cohort.month]
+
+  for month in 0..month_count {
+    if month >= cohort.month and triangle.cells[cohort.month].get(month) is some(count) {
+      <td
+        class="cell"
+        class.zero={count == 0}
+        class.strong={count * 5 > fullest_cell * 4}
+        class.in-column={month == chosen}
+        style.--strength="{min(count * 100 / fullest_cell, 100)}%"
+        data-tip="{count} bought in {calendar.name(cohort.month)} came back in {calendar.name(month)}"
+        on.click={on.choose(month)}
+      >
+        <span>{count}</span>
+      </td>
+    } else {
+      is_open = is_incomplete
+        and month > cohort.month
+        and calendar.first_day(month) <= calendar.last_trial_day(cohort.month)
+      <td class.open={is_open} class.striped={is_open} class.in-column={month == chosen}></td>
+    }
+  }
+  <td class="total">{@total}</td>
+  <td class="sold">{cohort.sold.with_commas()}</td>
+  <td class="rate" class.incomplete={is_incomplete}>
+    <b>{Rate.of(@total, cohort.sold)?.label() else "–"}</b>
+    if is_incomplete { <small>" " <i class="swatch striped sales-ink"></i>"incomplete"</small> }
+  </td>
+}
+
+view ColumnTotals(books: Books, triangle: Triangle, chosen: Month) {
+  live headlines = books.cohorts.map(cohort => measures.headline(books, cohort.month))
+
+  <tfoot>
+    <Margin
+      class="totals"
+      label="Back"
+      chosen={chosen}
+      texts={triangle.by_return_month.map(total => "{total}")}
+    />
+    <Margin
+      class="sales"
+      label="Sold"
+      chosen={chosen}
+      texts={books.cohorts.map(cohort => cohort.sold.with_commas())}
+    />
+    <Margin class="headlines" label="Headline" chosen={chosen} texts={@headlines.map(whole_percent)}/>
+  </tfoot>
+}
+
+fn whole_percent(reading: Rate?) -> Text {
+  rate = reading else return "–"
+  "{rate.percent().round().to_fixed(0)}%"
+}
+
+view Margin(label: Str, texts: [Text], chosen: Month, ...tr) {
+  <tr ...>
+    <th scope="row" class="label">{label}</th>
+    for month in 0..month_count {
+      <td class.in-column={month == chosen}><span>{texts.get(month) else ""}</span></td>
+    }
+    <td colspan="3"></td>
+  </tr>
+}

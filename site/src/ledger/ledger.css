@@ -1,0 +1,20 @@
+.controls {
+  position: sticky; top: 0; z-index: 3; display: flex; flex-wrap: wrap; align-items: center; gap: 0.5rem 2rem;
+  padding: 0.6rem 0.5rem; border-bottom: 1px solid var(--rule); background: var(--paper);
+}
+
+.spread { display: grid; grid-template-columns: minmax(0, 1fr) 19rem; gap: 1rem }
+.triangle-sheet { padding: 0.7rem 1rem }
+.readings { display: grid; grid-auto-rows: 1fr; gap: 1rem }
+
+footer { display: flex; flex-wrap: wrap; justify-content: space-between; gap: 0.2rem 1.5rem; margin-top: 0.7rem; font-size: 0.8rem }
+footer span { color: var(--soft-ink) }
+
+@media (max-width: 76rem) {
+  .spread { grid-template-columns: minmax(0, 1fr) }
+  .readings { grid-template-columns: repeat(auto-fit, minmax(16rem, 1fr)); grid-auto-rows: auto }
+}
+
+@media (max-width: 56rem) {
+  .triangle-sheet { padding: 0.5rem 0.4rem }
+}

@@ -1,0 +1,63 @@
+// The second chapter, which opens the books on any date that the reader chooses.
+import ../date_slider { DateSlider }
+import ../rules/books { Books }
+import ../rules/calendar { Month }
+import ../rules/triangle { Triangle }
+import ../sales_controls { Shapes }
+import ../sketch
+import ./grid { Grid }
+import ./readings { Across, Down }
+
+var viewed: Month = calendar.last_month
+var picked: Month? = none
+
+live books = Books(sketch.company, @viewed)
+live triangle = Triangle(@books)
+
+// Until the reader picks a month that's in the books, the worst headline so far is explained.
+live chosen = if @picked is some(month) and month <= @viewed { month } else { worst_month() }
+
+fn worst_month() -> Month {
+  months = @books.cohorts.map(cohort => cohort.month)
+  months.max_by(month => sketch.headlines[month]?.tenths() else 0)
+    else panic("the books have at least one month")
+}
+
+pub view Ledger() {
+  <section id="ledger" class="chapter">
+    <div class="prose">
+      <p class="kicker">"Why it happens"</p>
+      <h2>"Every return has two dates"</h2>
+      <p>
+        "Give each purchase month a row and each return month a column. Nothing comes back before "
+        "it's bought, so the returns fill a triangle. The headline reads "
+        <b class="returns-ink">"down a column"</b>
+        ", which is mostly earlier months' buyers. While sales climb, those months are small. When "
+        "growth stops they catch up, and the headline jumps. The true rate reads "
+        <b>"along a row"</b>
+        "."
+      </p>
+    </div>
+    <div class="controls">
+      <DateSlider label="Date of the books" month={@viewed} on.choose={@viewed = value}/>
+      <div class="wide-only"><Shapes/></div>
+    </div>
+    <div class="spread">
+      <div class="sheet triangle-sheet">
+        <Grid books={@books} triangle={@triangle} chosen={@chosen} on.choose={@picked = value}/>
+        <footer>
+          <span>"Choose any month to read it both ways."</span>
+          <span><i class="swatch striped sales-ink"></i>"Trials still running"</span>
+          <b id="agreement">
+            "Rows total {@triangle.by_purchase_month.sum().with_commas()}. "
+            "Columns total {@triangle.by_return_month.sum().with_commas()}."
+          </b>
+        </footer>
+      </div>
+      <div class="readings" aria-live="polite">
+        <Down books={@books} month={@chosen}/>
+        <Across books={@books} month={@chosen}/>
+      </div>
+    </div>
+  </section>
+}

@@ -1,0 +1,76 @@
+// The figures here were worked out by a separate model of the same company.
+import test_tabs { BrowserTab, css, open_tab }
+
+with test_tabs
+
+fn row(tab: BrowserTab, month: Int) -> Text {
+  tab.texts(css(".triangle tbody tr:nth-child({month + 1})")).join("")
+}
+
+fn numbers(tab: BrowserTab, selector: Str) -> List<Int> {
+  tab.texts(css(selector)).filter_map(text => text.to_int())
+}
+
+test "at the end of 2026, the triangle has these rows and columns" {
+  tab = open_tab("/")
+  tab.type("Date of the books", "5")
+  expect List.filled_by(7, month => row(tab, month)) == [
+    "Jul ’26 7 9 8 17 1 0 42 300 14.0%",
+    "Aug ’26 7 14 15 20 3 59 420 14.0%",
+    "Sep ’26 10 20 19 33 82 590 13.9% incomplete",
+    "Oct ’26 16 27 26 69 830 8.3% incomplete",
+    "Nov ’26 22 38 60 1,160 5.2% incomplete",
+    "Dec ’26 30 30 1,620 1.9% incomplete",
+    "Jan ’27",
+  ]
+  expect tab.texts(css(".triangle tfoot tr"))
+    == ["Back 7 16 32 68 89 130", "Sold 300 420 590 830 1,160 1,620", "Headline 2% 4% 5% 8% 8% 8%"]
+  expect tab.texts(css("#agreement")) == ["Rows total 342. Columns total 342."]
+
+  // September has one month still to run, October two, November three and December four.
+  expect tab.count(css(".triangle .open")) == 10
+}
+
+test "on every date, the cells and both margins on the screen add up to the same total" {
+  tab = open_tab("/")
+  tab.click(css("#ledger button", text: "Holiday rushes"))
+  for viewed in 0..18 {
+    tab.type("Date of the books", "{viewed}")
+    total = numbers(tab, ".triangle .cell").sum()
+    expect total > 0 and numbers(tab, ".triangle td.total").sum() == total
+    expect numbers(tab, ".triangle .totals td").sum() == total
+    expect tab.count(css(".triangle .incomplete")) == min(viewed + 1, 4)
+  }
+}
+
+test "the worst headline is explained first" {
+  tab = open_tab("/")
+  expect tab.texts(css("#down h3")) == ["↓ Sent back in September 2027"]
+  expect tab.texts(css(".division")) == ["459 ÷ 2,100 = 21.9%", "286 ÷ 2,100 = 13.6%"]
+  expect numbers(tab, ".triangle .cell.in-column:not(.zero)") == [15, 216, 105, 86, 37]
+  expect tab.texts(css("#down li"))[1] == "216 of the 4,100 sold in June"
+  expect tab.has_text(css("#down"), "looks too high")
+  expect tab.has_text(css("#across"), "Incomplete. The last trial has 8 nights to run")
+}
+
+test "a month can be chosen by its row, its column or a cell" {
+  tab = open_tab("/")
+  tab.click("Bought in February 2027")
+  expect tab.texts(css(".division")) == ["222 ÷ 2,900 = 7.7%", "406 ÷ 2,900 = 14.0%"]
+  expect numbers(tab, "#across li b") == [50, 97, 87, 159, 13]
+  expect tab.has_text(css("#down"), "looks too low") and tab.has_text(css("#across"), "true rate")
+  tab.click("Sent back in June 2027")
+  expect tab.has_text(css("#down"), "about right")
+  tab.click(css(".cell", text: "189"))
+  expect tab.texts(css("#down h3")) == ["↓ Sent back in June 2027"]
+  tab.click(css(".cell", text: "180"))
+  expect tab.texts(css("#down h3")) == ["↓ Sent back in October 2027"]
+}
+
+test "going back to before the chosen month explains one that has happened" {
+  tab = open_tab("/")
+  tab.click("Bought in November 2027")
+  tab.type("Date of the books", "1")
+  expect tab.texts(css("#down h3")) == ["↓ Sent back in August 2026"]
+  expect tab.is_disabled("Bought in November 2027")
+}
