@@ -6,6 +6,7 @@ import ../rules/triangle { Triangle }
 import ../sales_controls { Shapes }
 import ../sketch
 import ./grid { Grid }
+import ./outlook { Outlook }
 import ./readings { Across, Down }
 
 var viewed: Month = calendar.last_month
@@ -59,5 +60,6 @@ pub view Ledger() {
         <Across books={@books} month={@chosen}/>
       </div>
     </div>
+    <Outlook books={@books}/>
   </section>
 }

@@ -1,0 +1,48 @@
+// The figures here were worked out by a separate model of the same company.
+import test_tabs { BrowserTab, css, open_tab }
+import ../helpers { draw, scroll_to_step }
+
+with test_tabs
+
+fn forecast_rows(tab: BrowserTab) -> List<Text> { tab.texts(css("#forecasts tbody tr")) }
+
+test "at the party, more returns are still to come than have come so far" {
+  tab = open_tab("/")
+  tab.type("Date of the books", "5")
+  expect tab.texts(css("#outlook h2")) == ["About 354 returns still to come"]
+  expect forecast_rows(tab) == [
+    "September 2026 590 82 80 2 14.2%",
+    "October 2026 830 69 69 48 14.1%",
+    "November 2026 1,160 60 59 104 14.1%",
+    "December 2026 1,620 30 30 200 14.2%",
+  ]
+  expect tab.has_text(css("#timing"), "in the 2 finished months")
+  expect tab.texts(css("#timing .bars span")).join(" ") == "7 12 9 7 5 5 8 10 14 24"
+}
+
+test "changing later sales leaves an earlier date's forecast alone, but not a later one's" {
+  tab = open_tab("/")
+  expect tab.texts(css("#outlook h2")) == ["About 523 returns still to come"]
+  tab.type("Date of the books", "9")
+  in_april = forecast_rows(tab)
+  scroll_to_step(tab, "play")
+  draw(tab, css("#stage .pad"), [(4, 2.0), (11, 2.0)])
+  expect in_april.size == 4 and forecast_rows(tab) == in_april
+  tab.type("Date of the books", "10")
+  expect forecast_rows(tab)[3].starts_with("May 2027 100 ")
+}
+
+test "there's no forecast before any month has finished" {
+  tab = open_tab("/")
+  tab.type("Date of the books", "3")
+  expect tab.texts(css("#outlook h2")) == ["It's too early to forecast"]
+  expect tab.count(css("#forecasts")) == 0 and tab.count(css("#timing")) == 0
+}
+
+test "nothing is still to come once a company that stopped selling has seen out its trials" {
+  tab = open_tab("/")
+  scroll_to_step(tab, "play")
+  draw(tab, css("#stage .pad"), [(8, 0.4), (11, 0.4)])
+  expect tab.texts(css("#outlook h2")) == ["No returns are still to come"]
+  expect tab.count(css(".triangle .incomplete")) == 0
+}
