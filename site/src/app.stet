@@ -1,4 +1,5 @@
 import ./hero { Hero }
+import ./race/race { Race }
 import ./ledger/ledger { Ledger }
 import widgets/tooltips
 import ./story/story { Story }
@@ -8,6 +9,7 @@ view Page() {
     <Hero/>
     <Story/>
     <Ledger/>
+    <Race/>
     <tooltips.Tooltips/>
   </main>
 }

@@ -5,6 +5,7 @@ import ./rules/calendar
 // stage.
 pub fn scroll_to_step(tab: BrowserTab, name: Str) {
   line = tab.bounding_box(css("#stage")).height * 0.3
+  tab.hover(css("#stage .date"))
   tab.scroll_by(css("#stage .date"), 0.0, tab.bounding_box(css("#step-{name}")).y - line)
   wait(100ms)
 }

@@ -1,0 +1,104 @@
+// The figures here were worked out by a separate model of the same company.
+import test_tabs { BrowserTab, css, open_tab, wait }
+import ../helpers { draw, scroll_to_step }
+
+with test_tabs
+
+fn outcomes(tab: BrowserTab) -> List<Text> { tab.texts(css(".outcome")) }
+
+fn result(tab: BrowserTab) -> Text { tab.texts(css("#result h3")).join("") }
+
+fn date(tab: BrowserTab) -> Text { tab.attribute("Date of the race", "aria-valuetext") else "" }
+
+fn spoil_and_finish(month: Str) -> BrowserTab {
+  tab = open_tab("/")
+  tab.click("Spoil {month}")
+  tab.type("Date of the race", "17")
+  tab
+}
+
+test "with no bad month, the slump gives the headline three false alarms" {
+  tab = open_tab("/")
+  expect outcomes(tab) == ["3 false alarms", "0 false alarms", "0 false alarms"]
+  expect tab.count(css(".ring")) == 0
+}
+
+test "a bad March plays out a month at a time, and the forecast wins" {
+  tab = open_tab("/")
+  tab.click("Spoil March")
+  expect date(tab) == "February 28, 2027"
+  expect result(tab) == "The bad mattresses haven't been sold yet."
+  wait(800ms)
+  expect result(tab) == "The forecast noticed first."
+  expect outcomes(tab) == ["Nothing yet", "Nothing yet", "Noticed in March, the same month"]
+  expect tab.count(css("#lane-forecast .actual .dot")) == 5
+
+  wait(10s)
+  expect date(tab) == "December 31, 2027"
+  expect outcomes(tab) == [
+    "Noticed in June, 3 months later",
+    "Noticed in July, 4 months later",
+    "Noticed in March, the same month",
+  ]
+  expect tab.texts(css(".lane .dot span")) == ["19.9%", "35.0%", "34.3%"]
+  expect tab.count(css("#lane-forecast .winner")) == 1 and tab.count(css(".winner")) == 1
+}
+
+test "the dotted line is the year without the bad month, which the story still shows" {
+  tab = open_tab("/")
+  (actual, without) = (css("#lane-headline .actual path"), css("#lane-headline .without path"))
+  sound_year = tab.attribute(actual, "d")
+  tab.click("Spoil March")
+  tab.type("Date of the race", "17")
+  expect tab.attribute(without, "d") == sound_year and tab.attribute(actual, "d") != sound_year
+  expect tab.texts(css("#step-11 h3")) == ["13.0%"]
+}
+
+test "weak springs stay hidden until May, and a milder fault slips past the headline" {
+  tab = spoil_and_finish("March")
+  tab.click("Weak springs")
+  expect result(tab) == "The headline and the forecast noticed together."
+  expect outcomes(tab)[2] == "Noticed in May, 2 months later"
+  tab.type("Share of the bad month that comes back", "20")
+  expect tab.texts(css("#lane-finished .dot span")) == ["20.0%"]
+  expect outcomes(tab)[0] == "Rang, but would have anyway"
+}
+
+test "a late fault in December isn't noticed by anyone" {
+  tab = spoil_and_finish("December")
+  tab.click("Weak springs")
+  expect result(tab) == "Nobody noticed all year."
+  expect outcomes(tab).all(text => text == "Hadn't noticed by the year's end")
+}
+
+test "Pause and the slider stop the replay, and another month starts it again" {
+  tab = open_tab("/")
+  tab.click("Spoil March")
+  wait(800ms)
+  tab.click("Pause")
+  wait(3s)
+  expect date(tab) == "March 31, 2027"
+  tab.click("Replay")
+  tab.click(css(`.target[data-tip="Spoil June"]`))
+  wait(800ms)
+  expect date(tab) == "June 30, 2027"
+  tab.type("Date of the race", "7")
+  wait(3s)
+  expect date(tab) == "February 28, 2027"
+}
+
+test "pressing the bad month again takes it out, even during the replay" {
+  tab = open_tab("/")
+  tab.click("Spoil March")
+  tab.click("Spoil March")
+  wait(3s)
+  expect date(tab) == "December 31, 2027" and outcomes(tab)[0] == "3 false alarms"
+}
+
+test "a bad month that sells nothing has nothing to notice" {
+  tab = spoil_and_finish("March")
+  scroll_to_step(tab, "play")
+  draw(tab, css("#stage .pad"), [(2, 0.4)])
+  expect tab.texts(css("#result")) == ["Nothing is sold in March, so there's nothing to notice."]
+  expect tab.count(css(".ring")) == 0
+}
