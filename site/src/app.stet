@@ -1,7 +1,9 @@
+import widgets/toasts
+import widgets/tooltips
+import ./ending { Ending }
 import ./hero { Hero }
 import ./race/race { Race }
 import ./ledger/ledger { Ledger }
-import widgets/tooltips
 import ./story/story { Story }
 
 view Page() {
@@ -10,6 +12,8 @@ view Page() {
     <Story/>
     <Ledger/>
     <Race/>
-    <tooltips.Tooltips/>
   </main>
+  <Ending/>
+  <tooltips.Tooltips/>
+  <toasts.ToastList/>
 }

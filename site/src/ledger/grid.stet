@@ -98,7 +98,9 @@ view Row(cohort: Cohort, triangle: Triangle, is_incomplete: Bool, chosen: Month,
   <td class="sold">{cohort.sold.with_commas()}</td>
   <td class="rate" class.incomplete={is_incomplete}>
     <b>{Rate.of(@total, cohort.sold)?.label() else "–"}</b>
-    if is_incomplete { <small>" " <i class="swatch striped sales-ink"></i>"incomplete"</small> }
+    if is_incomplete {
+      <small>" " <i class="swatch striped sales-ink"></i>"incomplete"</small>
+    }
   </td>
 }
 
@@ -118,7 +120,12 @@ view ColumnTotals(books: Books, triangle: Triangle, chosen: Month) {
       chosen={chosen}
       texts={books.cohorts.map(cohort => cohort.sold.with_commas())}
     />
-    <Margin class="headlines" label="Headline" chosen={chosen} texts={@headlines.map(whole_percent)}/>
+    <Margin
+      class="headlines"
+      label="Headline"
+      chosen={chosen}
+      texts={@headlines.map(whole_percent)}
+    />
   </tfoot>
 }
 

@@ -54,7 +54,9 @@ pub view Across(books: Books, month: Month) {
     <ul>
       for later in month..=books.month {
         count = @cohort.returned_in(later)
-        if count > 0 { <li><b>{count}</b>" came back in {calendar.name(later)}"</li> }
+        if count > 0 {
+          <li><b>{count}</b>" came back in {calendar.name(later)}"</li>
+        }
       }
     </ul>
     <p class="moral">

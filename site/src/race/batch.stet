@@ -21,6 +21,7 @@ pub live bad: BadMonth? = if @month is some(month) {
 pub live company = Company(sketch.plan, @bad)
 
 live without = Measure.all.map(measure => measure.readings(sketch.company))
+
 pub live traces = Measure.all.map(measure => Trace {
   measure,
   actual: measure.readings(@company),

@@ -27,7 +27,12 @@ fn false_alarms(trace: Trace, from: Month, viewed: Month) -> Int {
 pub fn outcome(trace: Trace, bad_month: Month?, viewed: Month) -> Text {
   made = bad_month else return false_alarms(trace, 0, viewed).with_noun("false alarm")
   if trace.noticed(viewed) is some(month) {
-    delay = if month == made { "the same month" } else { "{(month - made).with_noun("month")} later" }
+    delay = if month == made {
+      "the same month"
+    } else {
+      "{(month - made).with_noun("month")} later"
+    }
+
     return "Noticed in {calendar.name(month)}, {delay}"
   }
 

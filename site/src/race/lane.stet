@@ -30,7 +30,12 @@ pub view Lane(trace: Trace, bad_month: Month?, viewed: Month, is_winner: Bool) {
           <plot.Line values={percents(trace.without[..=viewed])} top={top} is_dashed={true}/>
         </div>
       }
-      <RateLine class="actual" rates={trace.actual[..=viewed]} top={top} labeled={@noticed else viewed}/>
+      <RateLine
+        class="actual"
+        rates={trace.actual[..=viewed]}
+        top={top}
+        labeled={@noticed else viewed}
+      />
       if @noticed is some(month) and trace.actual[month] is some(rate) {
         <i
           class="ring"
