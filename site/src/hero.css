@@ -1,6 +1,6 @@
 .hero {
   display: grid; grid-template-columns: minmax(0, 5fr) minmax(0, 6fr); gap: 2rem; align-items: end;
-  min-height: min(88dvh, 52rem); padding: 2rem max(2rem, 50% - 40rem) 0;
+  min-height: min(88svh, 52rem); padding: 2rem max(2rem, 50% - 40rem) 0;
   background: linear-gradient(#12143a, #2b2f78 70%, #54479a); color: #f8f4ec; overflow: hidden;
 }
 

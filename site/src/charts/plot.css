@@ -18,6 +18,10 @@
   font-size: 0.85rem; font-weight: 700; line-height: 1.3; white-space: nowrap;
 }
 
+/* A label near an edge of the plot is moved inward. */
+.dot.high span { top: 100%; bottom: auto; margin-top: 11px }
+.dot.last span { left: auto; right: -0.6rem; translate: 0 -4px }
+
 .axis {
   container-type: inline-size; display: grid; grid-template-columns: repeat(18, minmax(0, 1fr));
   padding-top: 3px; color: var(--soft-ink); line-height: 1.2; text-align: center;

@@ -22,6 +22,7 @@ td.sold, .sales td { color: var(--sales) }
 
 .cell, td.open { border: 1px solid var(--sheet); background-clip: padding-box }
 .cell { background-color: color-mix(in srgb, var(--returns) calc(12% + var(--strength) * 0.85), transparent); cursor: pointer }
+.cell span { display: grid; place-items: center; height: 100% }
 .cell.strong { color: var(--sheet) }
 .cell.zero { background-color: color-mix(in srgb, var(--ink) 4%, transparent); color: color-mix(in srgb, var(--ink) 25%, transparent) }
 td.open { color: color-mix(in srgb, var(--sales) 55%, transparent); background: repeating-linear-gradient(135deg, currentColor 0 2px, transparent 2px 6px) padding-box }
@@ -35,15 +36,15 @@ th.in-column, .in-row th, .headlines .in-column { color: var(--sheet); font-weig
 th.in-column, .headlines .in-column { background: var(--returns) }
 .in-row th { background: var(--ink) }
 
-/* A phone has room for the shape and the totals. The chosen month's cells are listed below it. */
-@media (max-width: 44rem) {
+/* A narrow screen has room for the shape and the totals. The chosen month's cells are listed below it. */
+@media (max-width: 54rem) {
   table { font-size: 0.6rem }
   th, td { height: 1.15rem }
   .cell span { font-size: 0 }
-  .month button, tfoot span { display: inline-block; width: auto; padding-block: 0.2rem; writing-mode: vertical-rl }
+  .month button, tfoot span { display: inline-block; width: auto; height: auto; padding: 0.2rem 0; vertical-align: middle; writing-mode: vertical-rl }
   .label { padding-right: 0.2rem; white-space: normal }
   tbody .label { white-space: nowrap }
-  .month { width: 3.5% }
+  .month { width: 3.8% }
   .sold, .swatch { display: none }
   .total { padding-inline: 0.15rem }
   .rate { padding-left: 0.15rem }

@@ -83,9 +83,9 @@ view Row(cohort: Cohort, triangle: Triangle, is_incomplete: Bool, chosen: Month,
         class.in-column={month == chosen}
         style.--strength="{min(count * 100 / fullest_cell, 100)}%"
         data-tip="{count} bought in {calendar.name(cohort.month)} came back in {calendar.name(month)}"
-        on.click={on.choose(month)}
       >
-        <span>{count}</span>
+        // This is a shortcut for a pointer. The keyboard has the rows' buttons.
+        <span role="presentation" on.click={on.choose(month)}>{count}</span>
       </td>
     } else {
       is_open = is_incomplete

@@ -22,6 +22,7 @@ header { display: flex; align-items: center; gap: 1rem; padding-left: 0.4rem }
 header button { width: 5rem }
 figure { display: flex; flex-direction: column; height: 9.2rem; margin: 0 }
 figcaption { display: flex; justify-content: space-between; margin: 0 0 0.4rem 0.4rem; font-size: 0.9rem }
+figcaption small { color: var(--soft-ink); font-size: 0.75rem }
 .target { position: absolute; inset-block: 0; cursor: pointer }
 .target:hover { background: color-mix(in srgb, var(--bad) 14%, transparent) }
 

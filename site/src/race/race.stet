@@ -140,6 +140,7 @@ view Track() {
         for month in first_future_month..month_count {
           <div
             class="target"
+            role="presentation"
             data-tip="Spoil {calendar.name(month)}"
             style.left="{plot.left_of(month)}%"
             style.width="{plot.column_width}%"

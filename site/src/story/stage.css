@@ -30,7 +30,7 @@ figure.tall { flex: 8 }
   .returns { margin: -0.2rem 0 0.3rem }
   .date, dd { font-size: 1rem }
   dl { gap: 1.1rem }
-  dl div { min-width: 2.6rem }
+  dl div { min-width: 2.9rem }
   dl div + div::before { right: calc(100% + 0.2rem); font-size: 0.8rem }
   figcaption { margin-bottom: 0.4rem; font-size: 0.75rem; line-height: 1.2 }
   figcaption span, dt { font-size: 0.66rem }

@@ -1,16 +1,16 @@
 .story {
-  --line: 55dvh;
+  --line: 55svh;
   display: grid; grid-template-columns: minmax(19rem, 24rem) minmax(0, 1fr); gap: 3rem;
   max-width: 84rem; margin: 0 auto; padding: 0 2rem;
 }
 
 #reading-line { position: fixed; top: var(--line) }
 
-.pinned { position: sticky; top: 0; grid-area: 1 / 2; align-self: start; height: 100dvh; max-height: 60rem; padding: 1.5rem 0 }
-.cards { grid-area: 1 / 1; padding: 16dvh 0 10dvh }
+.pinned { position: sticky; top: 0; grid-area: 1 / 2; align-self: start; height: 100svh; max-height: 60rem; padding: 1.5rem 0 }
+.cards { grid-area: 1 / 1; padding: 16svh 0 10svh }
 
-.step { min-height: 46dvh; padding-bottom: 3rem; scroll-margin-top: 16dvh; opacity: 0.3; transition: opacity 250ms }
-.step.tall { min-height: 84dvh }
+.step { min-height: 46svh; padding-bottom: 3rem; scroll-margin-top: 16svh; opacity: 0.3; transition: opacity 250ms }
+.step.tall { min-height: 84svh }
 .step.current, .step:focus-within { opacity: 1 }
 
 .words { display: grid; gap: 0.9rem; font-size: 1.05rem; line-height: 1.55 }
@@ -35,11 +35,11 @@ blockquote small { display: block; font-size: 0.72rem; color: var(--soft-ink) }
 
 /* On a narrow screen the stage is on top, and the cards slide under it. */
 @media (max-width: 56rem) {
-  .story { --line: 80dvh; display: block; padding: 0 }
-  .pinned { z-index: 2; height: 56dvh; padding: 0 }
+  .story { --line: 80svh; display: block; padding: 0 }
+  .pinned { z-index: 2; height: 56svh; padding: 0 }
   .cards { max-width: 36rem; margin: 0 auto; padding: 1rem 1.1rem 0 }
-  .step { min-height: 40dvh; scroll-margin-top: 58dvh }
-  .step.tall { min-height: 60dvh }
+  .step { min-height: 40svh; scroll-margin-top: 58svh }
+  .step.tall { min-height: 60svh }
   .words { gap: 0.55rem; font-size: 0.95rem; line-height: 1.45 }
   h2 { font-size: 1.4rem }
   h3 { font-size: 2.2rem }
