@@ -29,6 +29,9 @@ pub fn Triangle.new(books: Books) -> Triangle {
     }
   }
 
+  // The columns' totals are the very counts that the headline divides.
+  claim every month, total in result.by_return_month { total == books.returned_in(month) }
+
   cells = books.cohorts.map(cohort => row_of(cohort, books.month))
   Triangle {
     by_purchase_month: cells.map(row => row.sum()),

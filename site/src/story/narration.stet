@@ -84,7 +84,8 @@ pub fn account(books: Books) -> Text {
   own = books.cohorts[month].returned_in(month)
   opening = "{sales}, and {returned} came back."
   if own == returned { return "{opening} They were all bought this month." }
-  sources = "{opening} {returned - own} of those were bought in earlier months"
+  earlier = if own == 0 { "All" } else { "{returned - own}" }
+  sources = "{opening} {earlier} of those were bought in earlier months"
   if largest.month == month { return "{sources}." }
   "{sources}, including {largest.returned_in(month)} in {calendar.name(largest.month)}."
 }

@@ -15,7 +15,8 @@ test "nobody repeats a remark, even in a year of one mood" {
 
 test "the account still reads properly when sales stop, and when they start again" {
   whole = Company([0, 0, 0, 0, 0, 0, 1000, 1000, 0, 0, 0, 0])
-  expect account(Books(whole, 6)).starts_with("Nothing was sold, and ")
+  expect account(Books(whole, 6))
+    == "Nothing was sold, and 136 came back. All of those were bought in earlier months, including 55 in December."
   expect account(Books(whole, 11)) == "Nothing was sold, and none came back."
   expect account(Books(whole, 12)).ends_with(" came back. They were all bought this month.")
 }

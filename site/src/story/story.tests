@@ -1,4 +1,4 @@
-import test_tabs { css, open_tab }
+import test_tabs { BrowserTab, css, open_tab }
 import ../helpers { scroll_to_step }
 
 with test_tabs
@@ -27,4 +27,26 @@ test "September's pile is traced back to the buyers of May to September" {
   expect tab.texts(css("#step-14 .account")) == [
     "2,100 were sold, and 459 came back. 422 of those were bought in earlier months, including 216 in June.",
   ]
+}
+
+// How far up its plot the top of something is, as a value on a scale that ends at `top`.
+fn value_drawn(tab: BrowserTab, figure: Str, selector: Str, top: F64) -> F64 {
+  (plot, shape) =
+    (tab.bounding_box(css("{figure} .plot")), tab.bounding_box(css("{figure} {selector}")))
+  (1.0 - (shape.y - plot.y) / plot.height) * top
+}
+
+test "bars, piles and lines are drawn at their values, in their month's column" {
+  tab = open_tab("/")
+  scroll_to_step(tab, "verdict")
+  june = `[aria-label^="June 2027"]`
+  expect value_drawn(tab, "#stage .sales", june, 5000.0).is_near(4100.0, 40.0)
+  expect value_drawn(tab, "#stage .returns", june, 1300.0).is_near(534.0, 10.0)
+  expect value_drawn(tab, "#stage .rates", ".truth", 30.0).is_near(14.0, 0.3)
+
+  // June is the twelfth column of 18, and 13.02% is 56.6% of the way down from 30%.
+  expect (tab.attribute(css("#stage .headline path"), "d") else "").contains("L63.89 56.59")
+  middles = tab.bounding_boxes(css("#stage {june}")).map(box => box.x + box.width / 2.0)
+  label = tab.bounding_box(css("#stage .axis > :nth-child(12)"))
+  expect middles.size == 3 and middles.all(x => x.is_near(label.x + label.width / 2.0, 1.0))
 }
