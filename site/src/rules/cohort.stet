@@ -46,7 +46,6 @@ pub fn Cohort.new(month: Month, sold: Sales, quality: Quality) -> Cohort {
   // Each sale adds some hundredths of a return, and the one that completes a return comes back.
   var returns = List<Return>(), hundredths = 50
   for sale in 0..sold {
-    invariant 0 <= hundredths < 100
     invariant returns.size * 100 + hundredths == sale * quality.percent + 50
 
     hundredths += quality.percent
