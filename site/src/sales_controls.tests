@@ -37,6 +37,7 @@ test "a touch that's interrupted keeps what was drawn, and isn't joined to the n
   tab.finger_down(stage_pad(), 0.5, 80.0)
   tab.cancel_touch()
   tab.point_at(stage_pad(), 5.5, 80.0)
+  expect tab.attribute(stage_pad(), "aria-valuetext") == "June: 4,100"
   draw(tab, stage_pad(), [(2, 40.0)])
   expect sales_shown(tab)[..4] == ["1,000", "2,900", "2,000", "4,100"]
 }

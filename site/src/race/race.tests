@@ -32,6 +32,9 @@ test "a bad March plays out a month at a time, and the forecast wins" {
   expect result(tab) == "The forecast noticed first."
   expect outcomes(tab) == ["Nothing yet", "Nothing yet", "Noticed in March, the same month"]
   expect tab.count(css("#lane-forecast .actual .dot")) == 5
+  expect tab.count(css(".ring")) == 1 and tab.count(css(".outcome.noticed")) == 1
+  expect tab.count(css("#race .sales-bar.planned")) == 9
+  expect tab.count(css("#race .sales-bar.incomplete")) == 4
 
   wait(10s)
   expect date(tab) == "December 31, 2027"
@@ -101,4 +104,13 @@ test "a bad month that sells nothing has nothing to notice" {
   draw(tab, css("#stage .pad"), [(2, 0.4)])
   expect tab.texts(css("#result")) == ["Nothing is sold in March, so there's nothing to notice."]
   expect tab.count(css(".ring")) == 0
+}
+
+test "the band lies over the bad month on every chart, and the ring is where it was noticed" {
+  tab = spoil_and_finish("March")
+  march = tab.bounding_box(css("#race .axis > :nth-child(9)"))
+  bands = tab.bounding_boxes(css("#race .band"))
+  expect bands.size == 4 and bands.all(band => band.x.is_near(march.x, 1.0))
+  june = tab.bounding_box(css(`#lane-headline [aria-label="June 2027: 19.9%"]`))
+  expect tab.bounding_box(css("#lane-headline .ring")).overlaps(june)
 }
