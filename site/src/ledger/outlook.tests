@@ -46,3 +46,14 @@ test "nothing is still to come once a company that stopped selling has seen out 
   expect tab.texts(css("#outlook h2")) == ["No returns are still to come"]
   expect tab.count(css(".triangle .incomplete")) == 0
 }
+
+test "the forecast names the date on the slider as the last one that it uses" {
+  tab = open_tab("/")
+  for (viewed, date) in [
+    (4, "November 30, 2026"), (7, "February 28, 2027"), (17, "December 31, 2027"),
+  ] {
+    tab.type("Date of the books", "{viewed}")
+    expect tab.texts(css("#ledger .controls label b")) == [date]
+    expect tab.has_text(css("#outlook"), "This uses only the returns that had happened by {date}.")
+  }
+}

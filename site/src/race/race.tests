@@ -10,6 +10,19 @@ fn result(tab: BrowserTab) -> Text { tab.texts(css("#result h3")).join("") }
 
 fn date(tab: BrowserTab) -> Text { tab.attribute("Date of the race", "aria-valuetext") else "" }
 
+// The points of a lane's solid line, and then those of its dotted one.
+fn lines(tab: BrowserTab, lane: Str) -> List<List<Text>> {
+  ["actual", "without"].map(line => {
+    path = tab.attribute(css("#lane-{lane} .{line} path"), "d") else ""
+    path.replace("M", "L").split('L').list()[1..].map(point => "{point}")
+  })
+}
+
+// Whether each of the three lanes has such a mark.
+fn lanes_with(tab: BrowserTab, mark: Str) -> List<Bool> {
+  ["headline", "finished", "forecast"].map(lane => tab.count(css("#lane-{lane} {mark}")) > 0)
+}
+
 fn spoil_and_finish(month: Str) -> BrowserTab {
   tab = open_tab("/")
   tab.click("Spoil {month}")
@@ -113,4 +126,33 @@ test "the band lies over the bad month on every chart, and the ring is where it 
   expect bands.size == 4 and bands.all(band => band.x.is_near(march.x, 1.0))
   june = tab.bounding_box(css(`#lane-headline [aria-label="June 2027: 19.9%"]`))
   expect tab.bounding_box(css("#lane-headline .ring")).overlaps(june)
+}
+
+test "on every date, the solid and the dotted lines stop at that date" {
+  set_time_limit(120s)
+  tab = spoil_and_finish("March")
+
+  // The last two measures have no reading until July's trials have ended, in November.
+  for (lane, first) in [("headline", 0), ("finished", 4), ("forecast", 4)] {
+    tab.type("Date of the race", "17")
+    whole_year = lines(tab, lane)
+    expect whole_year.all(points => points.size == 18 - first)
+    for viewed in 5..17 {
+      tab.type("Date of the race", "{viewed}")
+      expect lines(tab, lane) == whole_year.map(points => points[..=viewed - first].map(it => it))
+    }
+  }
+}
+
+test "a measure is marked as a winner from the month in which it noticed, and not before" {
+  set_time_limit(120s)
+  tab = spoil_and_finish("March")
+  tab.click("Weak springs")
+  (may, july) = (10, 12)
+  for viewed in 5..18 {
+    tab.type("Date of the race", "{viewed}")
+    expect lanes_with(tab, ".winner") == [viewed >= may, false, viewed >= may]
+    expect lanes_with(tab, ".noticed") == [viewed >= may, viewed >= july, viewed >= may]
+    expect lanes_with(tab, ".ring") == lanes_with(tab, ".noticed")
+  }
 }
