@@ -27,13 +27,23 @@ pub fn Books.new(company: Company, month: Month) -> Books {
 
 pub fn Books.today(self) -> Int { calendar.last_day(@month) }
 
+// Some buyer still has some of their hundred nights left when this month ends.
+spec fn is_on_trial(buyers: Cohort, viewed: Month) -> Bool {
+  any sale in 0..buyers.sold {
+    cohort.sale_day(buyers.month, buyers.sold, sale) + 100 > calendar.last_day(viewed)
+  }
+}
+
 // The purchase months whose trials are still running.
 pub fn Books.incomplete(self) -> List<Cohort> {
+  claim result == @cohorts.filter(it => is_on_trial(it, @month))
+
   @cohorts.filter(cohort => cohort.is_incomplete(@today()))
 }
 
 // The purchase months that had sales, and whose trials have all ended.
 pub fn Books.finished(self) -> List<Cohort> {
+  claim result == @cohorts.filter(it => it.sold > 0 and not is_on_trial(it, @month))
   claim every cohort in result { calendar.last_trial_day(cohort.month) <= @today() }
 
   @cohorts.filter(cohort => cohort.sold > 0 and not cohort.is_incomplete(@today()))
@@ -42,4 +52,41 @@ pub fn Books.finished(self) -> List<Cohort> {
 // How many mattresses came back during a month, whenever they were bought.
 pub fn Books.returned_in(self, month: Month) -> Int {
   @cohorts.sum(cohort => cohort.returned_in(month))
+}
+
+// A month with sales is listed once, as incomplete or as finished. One without isn't listed.
+pub proof fn each_month_is_listed_once(books: Books, month: Month) {
+  require month <= books.month
+  claim books.incomplete().count(it => it.month == month)
+      + books.finished().count(it => it.month == month)
+    == if books.cohorts[month].sold > 0 { 1 } else { 0 }
+}
+
+// A month that the books call complete already has every return that it will ever get.
+pub proof fn complete_months_are_final(company: Company, viewed: Month, month: Month) {
+  require month <= viewed
+
+  spec books = Books(company, viewed)
+  claim if not books.cohorts[month].is_incomplete(books.today()) {
+    books.cohorts[month].returns == company.cohorts[month].returns
+  }
+
+  claim every it in books.finished() { it.returns == company.cohorts[it.month].returns }
+}
+
+// So the books of any later date call it complete too, and have the very same returns for it.
+pub proof fn complete_months_stay_complete(
+  company: Company,
+  viewed: Month,
+  later: Month,
+  month: Month,
+) {
+  require month <= viewed <= later
+
+  spec before = Books(company, viewed)
+  spec after = Books(company, later)
+  claim if not before.cohorts[month].is_incomplete(before.today()) {
+    after.cohorts[month] == before.cohorts[month]
+      and not after.cohorts[month].is_incomplete(after.today())
+  }
 }
