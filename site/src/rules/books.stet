@@ -12,6 +12,8 @@ pub type Books { pub readonly month: Month, pub readonly cohorts: List<Cohort> }
   }
 
 pub fn Books.new(company: Company, month: Month) -> Books {
+  claim never panics
+  claim terminates
   claim result.month == month
 
   // Nothing that has happened is left out.

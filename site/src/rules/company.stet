@@ -27,6 +27,8 @@ pub type Company { pub readonly cohorts: List<Cohort> }
   claim every month, cohort in @cohorts { cohort.month == month }
 
 pub fn Company.new(plan: Plan, bad: BadMonth? = none) -> Company {
+  claim never panics
+  claim terminates
   claim every month in 0..month_count { result.cohorts[month].sold == sales_in(plan, month) }
 
   // However sales go, the same share of every month comes back, unless it's the bad one.

@@ -42,6 +42,9 @@ pub fn Measure.read(self, books: Books) -> Rate? {
 pub type Readings = List<Rate?> where it.size == month_count
 
 pub fn Measure.readings(self, company: Company) -> Readings {
+  claim never panics
+  claim terminates
+
   List.filled_by(month_count, month => @read(Books(company, month)))
 }
 

@@ -47,6 +47,7 @@ fn Quality.weight(self, night: Night) -> Int {
 
 // The running totals of the nights' weights, from which a night can be picked.
 pub type Timing { totals: List<Int> }
+  claim @totals.size == trial_nights
 
 pub fn Quality.timing(self) -> Timing {
   var totals = List<Int>(), total = 0
@@ -65,5 +66,7 @@ const golden_ratio = 0.618_033_988_749_895
 pub fn Timing.night_of(self, nth: Int) -> Night {
   share = (F64(nth + 1) * golden_ratio).floor_mod(1.0)
   point = share * F64(@totals[trial_nights - 1])
-  1 + @totals.partition_point(total => F64(total) <= point)
+
+  // The last night takes whatever the others leave, so no rounding can go past the trial's end.
+  1 + @totals[..trial_nights - 1].partition_point(total => F64(total) <= point)
 }

@@ -20,6 +20,8 @@ pub type Triangle {
   claim @by_purchase_month.sum() == @by_return_month.sum()
 
 pub fn Triangle.new(books: Books) -> Triangle {
+  claim never panics
+  claim terminates
   claim result.cells.size == books.month + 1
 
   // Each return in the books is counted once, under its own two months.
@@ -42,6 +44,11 @@ pub fn Triangle.new(books: Books) -> Triangle {
 
 fn column_totals(rows: [List<Int>]) -> List<Int> {
   require every row in rows { row.size == rows.size }
+  proved require rows.size <= calendar.month_count
+  proved require every row in rows {
+    every count in row { 0 <= count <= cohort.max_sales }
+  }
+
   claim result.size == rows.size
   claim every column, total in result { total == rows.sum(row => row[column]) }
   claim result.sum() == rows.sum(row => row.sum())
