@@ -1,7 +1,7 @@
 // What the company knows at the end of one month. Every figure on the page is worked out from this.
 import ./calendar { Month }
 import ./cohort { Cohort }
-import ./company { Company }
+import ./company { BadMonth, Company, Plan }
 
 pub type Books { pub readonly month: Month, pub readonly cohorts: List<Cohort> }
   // The books have no sale and no return from after their date.
@@ -90,5 +90,17 @@ pub proof fn complete_months_stay_complete(
   claim if not before.cohorts[month].is_incomplete(before.today()) {
     after.cohorts[month] == before.cohorts[month]
       and not after.cohorts[month].is_incomplete(after.today())
+  }
+}
+
+// Whatever the reader draws or spoils after a date, the books for that date stay as they were.
+pub proof fn later_changes_are_unseen(plan: Plan, redrawn: Plan, bad: BadMonth?, viewed: Month) {
+  require every month in 0..=viewed {
+    company.sales_in(redrawn, month) == company.sales_in(plan, month)
+  }
+
+  claim Books(Company(redrawn, bad), viewed) == Books(Company(plan, bad), viewed)
+  claim if bad is some(batch) and batch.month > viewed {
+    Books(Company(redrawn, bad), viewed) == Books(Company(plan), viewed)
   }
 }

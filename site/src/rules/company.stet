@@ -15,6 +15,9 @@ const past_sales: List<Sales> = [300, 420, 590, 830, 1160, 1620]
 pub data BadMonth { month: FutureMonth, quality: Quality }
 
 pub fn sales_in(plan: Plan, month: Month) -> Sales {
+  // The reader's twelve figures are January to December, and she can't redraw the past.
+  claim result == (past_sales + plan)[month]
+
   if month < first_future_month { past_sales[month] } else { plan[month - first_future_month] }
 }
 
@@ -31,10 +34,22 @@ pub fn Company.new(plan: Plan, bad: BadMonth? = none) -> Company {
   claim terminates
   claim every month in 0..month_count { result.cohorts[month].sold == sales_in(plan, month) }
 
-  // However sales go, the same share of every month comes back, unless it's the bad one.
+  // However sales go, 14% of every month comes back, unless it's the bad one.
   claim every cohort in result.cohorts {
-    if bad?.month != cohort.month {
-      cohort.returns.size == (cohort.sold * quality.usual_percent + 50) / 100
+    if bad?.month != cohort.month { cohort.returns.size == (cohort.sold * 14 + 50) / 100 }
+  }
+
+  // Of the bad month, the share that the reader chose comes back, to within half a mattress.
+  claim if bad is some(batch) {
+    spoiled = result.cohorts[batch.month]
+    -50 < spoiled.returns.size * 100 - spoiled.sold * batch.quality.percent <= 50
+  }
+
+  // What happens to a month's mattresses depends on that month's sales and quality alone.
+  claim every month in 0..month_count {
+    result.cohorts[month] == match bad {
+      some(batch) if batch.month == month => Cohort(month, sales_in(plan, month), batch.quality)
+      else => Cohort(month, sales_in(plan, month), quality.sound)
     }
   }
 
@@ -44,4 +59,12 @@ pub fn Company.new(plan: Plan, bad: BadMonth? = none) -> Company {
   }
 
   Company { cohorts }
+}
+
+// A bad month never hides a return of its own, and leaves every other month as it was.
+pub proof fn a_bad_month_only_adds_its_own_returns(plan: Plan, bad: BadMonth, month: Month) {
+  spec spoiled = Company(plan, bad).cohorts[month]
+  spec sound = Company(plan).cohorts[month]
+  claim spoiled.sold == sound.sold and spoiled.returns.size >= sound.returns.size
+  claim if month != bad.month { spoiled == sound }
 }
