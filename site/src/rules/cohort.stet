@@ -86,3 +86,12 @@ pub fn Cohort.is_incomplete(self, today: Int) -> Bool {
 
   @sold > 0 and calendar.last_trial_day(@month) > today
 }
+
+// The returns up to one day can be picked out of those up to a later one.
+pub proof fn cutting_twice(all: [Return], earlier: Int, later: Int) {
+  require earlier <= later
+  claim all.filter(it => it.day <= earlier)
+    == all.filter(it => it.day <= later).filter(it => it.day <= earlier)
+
+  if all.size > 0 { cutting_twice(all[1..], earlier, later) }
+}

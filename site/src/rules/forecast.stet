@@ -121,13 +121,20 @@ fn Experience.forecast(self, cohort: Cohort, today: Int) -> Forecast {
 pub fn forecasts(books: Books) -> List<Forecast> {
   claim never panics
   claim terminates
+  claim result.size == if books.finished().is_empty() { 0 } else { books.incomplete().size }
+
+  // Each starts from its own month's sales, and from the returns that are in the books.
+  claim every i, it in result {
+    buyers = books.incomplete()[i]
+    it.month == buyers.month and it.sold == buyers.sold and it.returned == buyers.returns.size
+  }
 
   experience = Experience.of(books) else return []
   books.incomplete().map(cohort => experience.forecast(cohort, books.today()))
 }
 
 // Two companies have had the same sales and the same returns up to the end of `month`.
-spec fn share_a_past(a: Company, b: Company, month: Month) -> Bool {
+pub spec fn share_a_past(a: Company, b: Company, month: Month) -> Bool {
   today = calendar.last_day(month)
   every i in 0..=month {
     a.cohorts[i].sold == b.cohorts[i].sold
@@ -141,4 +148,19 @@ pub proof fn the_future_is_ignored(a: Company, b: Company, month: Month) {
   require share_a_past(a, b, month)
   claim Books(a, month) == Books(b, month)
   claim forecasts(Books(a, month)) == forecasts(Books(b, month))
+}
+
+// Companies that share a past up to one date had the same books on every earlier one too.
+pub proof fn earlier_books_agree(a: Company, b: Company, earlier: Month, later: Month) {
+  require earlier <= later and share_a_past(a, b, later)
+  claim Books(a, earlier) == Books(b, earlier)
+
+  (first, second) = (calendar.last_day(earlier), calendar.last_day(later))
+  prove every i in 0..=earlier {
+    a.cohorts[i].returns.filter(it => it.day <= first)
+      == b.cohorts[i].returns.filter(it => it.day <= first)
+  } by {
+    cohort.cutting_twice(a.cohorts[i].returns, first, second)
+    cohort.cutting_twice(b.cohorts[i].returns, first, second)
+  }
 }

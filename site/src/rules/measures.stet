@@ -4,6 +4,7 @@ import ./calendar { Month, month_count }
 import ./company { Company }
 import ./forecast
 import ./rate { Rate }
+import ./triangle { Triangle }
 
 pub type Measure = headline | finished | forecast
 
@@ -13,12 +14,28 @@ pub const alarm_percent = 18
 // A month's returns over the same month's sales, though they're mostly different people's.
 pub fn headline(books: Books, month: Month) -> Rate? {
   require month <= books.month
+  claim (result is none) == (books.cohorts[month].sold == 0)
+
+  // What it divides is the total under that month's column of the triangle.
+  claim if result is some(rate) {
+    rate.returns == Triangle(books).by_return_month[month]
+      and rate.sales == books.cohorts[month].sold
+  }
 
   Rate.of(books.returned_in(month), books.cohorts[month].sold)
 }
 
 // The rate of the latest month whose trials have all ended.
 fn latest_finished(books: Books) -> Rate? {
+  claim (result is none) == books.finished().is_empty()
+  claim if result is some(rate) {
+    any latest in books.finished() {
+      rate.returns == latest.returns.size
+        and rate.sales == latest.sold
+        and every other in books.finished() { other.month <= latest.month }
+    }
+  }
+
   finished = books.finished()
   cohort = try finished.last()
   Rate.of(cohort.returns.size, cohort.sold)
@@ -44,8 +61,19 @@ pub type Readings = List<Rate?> where it.size == month_count
 pub fn Measure.readings(self, company: Company) -> Readings {
   claim never panics
   claim terminates
+  claim every month, reading in result { reading == @read(Books(company, month)) }
 
   List.filled_by(month_count, month => @read(Books(company, month)))
+}
+
+// Nothing that's sold or sent back after a date changes a reading up to that date.
+pub proof fn readings_ignore_the_future(measure: Measure, a: Company, b: Company, viewed: Month) {
+  require forecast.share_a_past(a, b, viewed)
+  claim every month in 0..=viewed { measure.readings(a)[month] == measure.readings(b)[month] }
+
+  prove every month in 0..=viewed { Books(a, month) == Books(b, month) } by {
+    forecast.earlier_books_agree(a, b, month, viewed)
+  }
 }
 
 // An alarm is false if it would have rung without the bad month too.

@@ -11,7 +11,11 @@ pub fn Rate.percent(self) -> F64 { F64(@returns) * 100.0 / F64(@sales) }
 pub fn Rate.is_above(self, percent: Int) -> Bool { @returns * 100 > percent * @sales }
 
 // The rate in tenths of a percent, rounded to the nearest.
-pub fn Rate.tenths(self) -> Int { (@returns * 2000 + @sales) / (2 * @sales) }
+pub fn Rate.tenths(self) -> Int {
+  claim if @returns >= 0 { -@sales < 2 * (result * @sales - @returns * 1000) <= @sales }
+
+  (@returns * 2000 + @sales) / (2 * @sales)
+}
 
 pub fn Rate.label(self) -> Text { "{(@tenths() / 10).with_commas()}.{@tenths() % 10}%" }
 
