@@ -1,7 +1,7 @@
 // Three ways to measure returns, and which of them notices a bad month first.
 import ./books { Books }
 import ./calendar { Month, month_count }
-import ./company { Company }
+import ./company { BadMonth, Company, Plan }
 import ./forecast
 import ./rate { Rate }
 import ./triangle { Triangle }
@@ -84,7 +84,15 @@ fn rings(reading: Rate?) -> Bool { reading is some(rate) and rate.is_above(alarm
 // One measure's readings, with the bad month and as they would have been without it.
 pub data Trace { measure: Measure, actual: Readings, without: Readings }
 
+spec fn is_over_18_percent(reading: Rate?) -> Bool {
+  reading is some(rate) and rate.returns * 50 > rate.sales * 9
+}
+
 pub fn Trace.alarm(self, month: Month) -> Alarm {
+  claim (result != :silent) == is_over_18_percent(@actual[month])
+  claim (result == :false_alarm)
+    == (is_over_18_percent(@actual[month]) and is_over_18_percent(@without[month]))
+
   if not rings(@actual[month]) { return :silent }
   if rings(@without[month]) { :false_alarm } else { :true_alarm }
 }
@@ -105,8 +113,31 @@ pub fn Trace.noticed(self, viewed: Month) -> Month? {
   none
 }
 
+// No measure is credited with noticing a bad month before its mattresses have been sold.
+pub proof fn nothing_is_noticed_early(trace: Trace, plan: Plan, bad: BadMonth, viewed: Month) {
+  require trace.actual == trace.measure.readings(Company(plan, bad))
+  require trace.without == trace.measure.readings(Company(plan))
+  claim if trace.noticed(viewed) is some(first) { first >= bad.month }
+
+  readings_ignore_the_future(trace.measure, Company(plan, bad), Company(plan), bad.month - 1)
+}
+
 // The measures that noticed before any other did. There are several if they tied.
 pub fn first_to_notice(traces: [Trace], viewed: Month) -> List<Measure> {
+  claim never panics
+  claim terminates
+
+  // A winner's alarm has truly rung by the date being viewed, and nobody's rang before it.
+  claim every measure: Measure {
+    result.has(measure) == any trace in traces {
+      trace.measure == measure and any month in 0..=viewed {
+        trace.alarm(month) == :true_alarm and every rival in traces {
+          every earlier in 0..month { rival.alarm(earlier) != :true_alarm }
+        }
+      }
+    }
+  }
+
   months = traces.filter_map(trace => trace.noticed(viewed))
   earliest = months.min() else return []
   traces.filter(trace => trace.noticed(viewed) == earliest).map(trace => trace.measure)

@@ -1,5 +1,10 @@
-// A return rate keeps both of its counts, so that comparing two involves no rounding.
-pub data Rate { returns: Int, sales: Int } where sales > 0
+import ./calendar { month_count }
+import ./cohort { max_sales }
+
+// A return rate keeps both of its counts, so that comparing two involves no rounding. It divides by
+// one month's sales, though the returns may be from any month's.
+pub data Rate { returns: Int, sales: Int }
+  where 0 <= returns <= month_count * max_sales and 0 < sales <= max_sales
 
 // A month with no sales has no rate, which isn't the same as a rate of zero.
 pub fn Rate.of(returns: Int, sales: Int) -> Rate? {
@@ -12,7 +17,7 @@ pub fn Rate.is_above(self, percent: Int) -> Bool { @returns * 100 > percent * @s
 
 // The rate in tenths of a percent, rounded to the nearest.
 pub fn Rate.tenths(self) -> Int {
-  claim if @returns >= 0 { -@sales < 2 * (result * @sales - @returns * 1000) <= @sales }
+  claim -@sales < 2 * (result * @sales - @returns * 1000) <= @sales
 
   (@returns * 2000 + @sales) / (2 * @sales)
 }
