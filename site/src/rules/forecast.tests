@@ -1,4 +1,5 @@
 import ./company { BadMonth }
+import ./model { Model }
 import ./quality { Quality }
 
 const boom: company.Plan = [2200, 2900, 3600, 4100, 4200, 4200, 3600, 2800, 2300, 2100, 2000, 2000]
@@ -65,4 +66,28 @@ test "every incomplete month has a forecast, whatever is drawn" (
 ) {
   known = Books(Company(sales.map(sold => sold), bad), viewed)
   expect forecasts(known).map(it => it.month) == known.incomplete().map(it => it.month)
+}
+
+test "every figure of every forecast is the plain model's, to the nearest mattress" (
+  sales: [Sales; 12],
+  bad: BadMonth?,
+  viewed: Month,
+) {
+  whole = Company(sales.map(sold => sold), bad)
+  (found, expected) = (forecasts(Books(whole, viewed)), Model(whole, viewed).estimates())
+  expect found.map(it => (Int(it.month), Int(it.sold), it.returned))
+    == expected.map(it => (it.month, it.sold, it.returned))
+  for i, it in found {
+    expect expected[i].usual.is_nearest(it.usual) and expected[i].to_come.is_nearest(it.to_come)
+  }
+}
+
+test "a month that's far ahead of the usual pace isn't expected to return more than it sold" {
+  // Hardly any earlier mattress came back before its last night.
+  var back_by_night = List.filled(trial_nights + 1, 0)
+  back_by_night[trial_nights] = 100
+  today = calendar.last_day(7)
+  january = Cohort(6, 1000, quality.sound).as_of(today)
+  expect Experience { sold: 1000, back_by_night }.forecast(january, today)
+    == Forecast { month: 6, sold: 1000, returned: 49, usual: 0, to_come: 951 }
 }

@@ -1,5 +1,6 @@
 import ./calendar { last_month }
 import ./company { BadMonth, Plan }
+import ./model { Model }
 import ./quality { Fault, Quality }
 import ./cohort
 
@@ -67,4 +68,14 @@ test "with sound mattresses, only the headline ever rings" (fifties: [u8; 12]) {
   whole = Company(fifties.map(count => cohort.Sales(Int(count) % 101 * 50)))
   expect not Measure.finished.readings(whole).any(rings)
   expect not Measure.forecast.readings(whole).any(rings)
+}
+
+test "all three measures read what the plain model does, in every month" {
+  gaps: Plan = [5000, 0, 50, 3000, 0, 0, 0, 0, 4000, 50, 0, 1500]
+  bad = BadMonth { month: 9, quality: Quality { percent: 40, fault: each(Fault.all) } }
+  whole = Company(if each(true, false) { boom } else { gaps }, bad)
+  found = Measure.all.map(measure => measure.readings(whole))
+  for month in 0..month_count {
+    expect found.map(readings => readings[month]?.label()) == Model(whole, month).readings()
+  }
 }

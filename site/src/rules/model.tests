@@ -1,0 +1,108 @@
+// A slow, plain account of one date, which both the rules and the page are compared with. It takes
+// only the company's sales and returns, and shares no calendar, limit or arithmetic with the rules.
+import time
+import ./company { Company }
+
+fn opening_day() -> time.Date { time.Date.parse("2026-07-01") else panic("that's a date") }
+
+fn date_of(day: Int) -> time.Date { opening_day().plus_days(day) else panic("that's in range") }
+
+fn month_of(date: time.Date) -> Int { (date.year - 2026) * 12 + date.month - 7 }
+
+fn closing_day(month: Int) -> time.Date {
+  first = opening_day().plus_months(month) else panic("that's in range")
+  first.year_month().last_day()
+}
+
+pub data Fraction { top: Int, bottom: Int }
+
+// A half is rounded up.
+pub fn Fraction.rounded(self) -> Int { (2 * @top + @bottom) / (2 * @bottom) }
+
+// Either neighbor of an exact half will do.
+pub fn Fraction.is_nearest(self, whole: Int) -> Bool { 2 * (whole * @bottom - @top).abs() <= @bottom }
+
+data Return { bought: Int, returned: Int, night: Int }
+
+pub type Model { pub readonly viewed: Int, pub readonly sold: List<Int>, returns: List<Return> }
+
+pub fn Model.new(whole: Company, viewed: Int) -> Model {
+  var returns = List<Return>()
+  for buyers in whole.cohorts {
+    for it in buyers.returns {
+      (bought, returned) = (month_of(date_of(it.day - it.night)), month_of(date_of(it.day)))
+      if returned <= viewed { returns.push(Return { bought, returned, night: it.night }) }
+    }
+  }
+
+  Model { viewed, sold: List.filled_by(viewed + 1, i => Int(whole.cohorts[i].sold)), returns }
+}
+
+pub fn Model.months(self) -> List<Int> { List.filled_by(@viewed + 1, month => month) }
+
+pub fn Model.row_total(self, bought: Int) -> Int { @returns.count(it => it.bought == bought) }
+
+pub fn Model.column_total(self, returned: Int) -> Int {
+  @returns.count(it => it.returned == returned)
+}
+
+pub fn Model.cell(self, bought: Int, returned: Int) -> Int {
+  @returns.count(it => it.bought == bought and it.returned == returned)
+}
+
+// How long a trial that began on a month's last day has still to run.
+pub fn Model.nights_left(self, month: Int) -> Int {
+  100 - time.days_between(closing_day(month), closing_day(@viewed))
+}
+
+pub fn Model.incomplete(self) -> List<Int> {
+  @months().filter(month => @sold[month] > 0 and @nights_left(month) > 0)
+}
+
+pub fn Model.finished(self) -> List<Int> {
+  @months().filter(month => @sold[month] > 0 and @nights_left(month) <= 0)
+}
+
+// How many of the finished months' mattresses were back after so many nights.
+pub fn Model.back_after(self, nights: Int) -> Int {
+  finished = @finished()
+  @returns.count(it => it.night <= nights and finished.has(it.bought))
+}
+
+pub data Estimate { month: Int, sold: Int, returned: Int, usual: Fraction, to_come: Fraction }
+
+// The forecast that README.md describes, in exact fractions.
+pub fn Model.estimates(self) -> List<Estimate> {
+  earlier_sales = @finished().sum(month => @sold[month])
+  if earlier_sales == 0 { return [] }
+
+  @incomplete().map(month => {
+    (sold, returned, days) = (@sold[month], @row_total(month), Int(closing_day(month).day))
+    fewest_nights = 100 - @nights_left(month)
+    so_far = List.filled_by(days, day => @back_after(fewest_nights + day)).sum()
+    usual = Fraction { top: sold * so_far, bottom: days * earlier_sales }
+
+    // This is the usual rest, times (returned + 5) / (usual + 5).
+    top = sold * (days * @back_after(100) - so_far) * (returned + 5)
+    bottom = usual.top + 5 * usual.bottom
+    to_come = Fraction { top: min(top, (sold - returned) * bottom), bottom }
+    Estimate { month, sold, returned, usual, to_come }
+  })
+}
+
+// A rate as the page writes it, such as "14.0%".
+pub fn percent(returns: Int, sales: Int) -> Text? {
+  if sales == 0 { return none }
+  tenths = Fraction { top: returns * 1000, bottom: sales }.rounded()
+  "{(tenths / 10).with_commas()}.{tenths % 10}%"
+}
+
+// What the headline, the finished trials and the forecast say on this date.
+pub fn Model.readings(self) -> List<Text?> {
+  worst = @estimates().max_by(it => F64(it.returned + it.to_come.rounded()) / F64(it.sold))
+  [
+    percent(@column_total(@viewed), @sold[@viewed]),
+    if @finished().last() is some(month) { percent(@row_total(month), @sold[month]) } else { none },
+    if worst is some(it) { percent(it.returned + it.to_come.rounded(), it.sold) } else { none },
+  ]
+}
