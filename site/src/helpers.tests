@@ -1,5 +1,17 @@
-import test_tabs { BrowserTab, css, wait }
+import test_tabs { BrowserTab, css, open_tab, wait }
 import ./rules/calendar
+import ./rules/company { Plan }
+import ./rules/link
+
+// It has the largest and smallest sales, months with none, and a gap that outlasts every trial.
+pub const ragged: Plan = [5000, 0, 50, 3000, 0, 0, 0, 0, 4000, 50, 0, 1500]
+
+// The same sales up to the end of `viewed`, and different ones in every later month.
+pub fn with_another_future(plan: Plan, viewed: Int) -> Plan {
+  List.filled_by(12, i => if i + 6 <= viewed { plan[i] } else { (plan[i] + 2500) % 5000 })
+}
+
+pub fn open_with_sales(plan: Plan) -> BrowserTab { open_tab("/?sales={link.write(plan)}") }
 
 // Scrolls, as a reader would, until a step's card is being read. The wheel is turned over the
 // stage.

@@ -1,5 +1,8 @@
 // The figures here were worked out by a separate model of the same company.
 import test_tabs { BrowserTab, css, open_tab }
+import ../helpers { open_with_sales, ragged, with_another_future }
+import ../rules/company { Company }
+import ../rules/model { Fraction, Model }
 
 with test_tabs
 
@@ -73,4 +76,88 @@ test "going back to before the chosen month explains one that has happened" {
   tab.type("Date of the books", "1")
   expect tab.texts(css("#down h3")) == ["↓ Sent back in August 2026"]
   expect tab.is_disabled("Bought in November 2027")
+}
+
+fn expected_row(known: Model, bought: Int) -> Text {
+  if bought > known.viewed { return "" }
+  cells = known.months()[bought..].map(returned => "{known.cell(bought, returned)}").join(" ")
+  (total, sold) = (known.row_total(bought), known.sold[bought])
+  mark = if known.incomplete().has(bought) { " incomplete" } else { "" }
+  "{cells} {total} {sold.with_commas()} {model.percent(total, sold) else "–"}{mark}"
+}
+
+fn expected_margins(known: Model) -> List<Text> {
+  headlines = known.months().map(month => {
+    rate = Fraction { top: known.column_total(month) * 100, bottom: known.sold[month] }
+    if rate.bottom == 0 { "–" } else { "{rate.rounded()}%" }
+  })
+
+  [
+    "Back " + known.months().map(month => "{known.column_total(month)}").join(" "),
+    "Sold " + known.sold.map(sold => sold.with_commas()).join(" "),
+    "Headline " + headlines.join(" "),
+  ]
+}
+
+test "on every date, each figure and mark in the triangle is the plain model's" {
+  set_time_limit(120s)
+  (tab, whole) = (open_with_sales(ragged), Company(ragged))
+  for viewed in 0..18 {
+    tab.type("Date of the books", "{viewed}")
+    known = Model(whole, viewed)
+    rows = tab.texts(css(".triangle tbody tr")).map(text => text.words().list()[2..].join(" "))
+    expect rows == List.filled_by(18, bought => expected_row(known, bought))
+    expect tab.texts(css(".triangle tfoot tr")) == expected_margins(known)
+    total = known.months().sum(month => known.row_total(month)).with_commas()
+    expect tab.texts(css("#agreement")) == ["Rows total {total}. Columns total {total}."]
+
+    // A month's last trials end in the fourth month after it.
+    expect tab.count(css(".triangle .open.striped"))
+      == known.incomplete().sum(month => min(month + 4, 17) - viewed)
+  }
+}
+
+fn division(returns: Int, sales: Int) -> Text {
+  sum = "{returns} ÷ {sales.with_commas()}"
+  if model.percent(returns, sales) is some(rate) { "{sum} = {rate}" } else { sum }
+}
+
+test "a chosen month is read both ways, and called incomplete, by the date on the slider" {
+  set_time_limit(120s)
+  (tab, whole) = (open_with_sales(ragged), Company(ragged))
+  for (month, name) in [(6, "January 2027"), (7, "February 2027"), (14, "September 2027")] {
+    tab.type("Date of the books", "17")
+    tab.click("Bought in {name}")
+    for viewed in month..=min(month + 5, 17) {
+      tab.type("Date of the books", "{viewed}")
+      known = Model(whole, viewed)
+      sold = known.sold[month]
+      expect tab.texts(css(".division"))
+        == [division(known.column_total(month), sold), division(known.row_total(month), sold)]
+      expect numbers(tab, "#down li b")
+        == known.months().map(bought => known.cell(bought, month)).filter(count => count > 0)
+      expect numbers(tab, "#across li b")
+        == known.months().map(returned => known.cell(month, returned)).filter(count => count > 0)
+      expect tab.texts(css("#across .moral")).join("")
+        == if known.incomplete().has(month) {
+          "Incomplete. The last trial has {known.nights_left(month)} nights to run, so this can still rise."
+        } else if sold > 0 {
+          "Every trial has ended, so this is the month's true rate."
+        } else {
+          "Nobody bought one, so nobody can send one back."
+        }
+    }
+  }
+}
+
+test "nothing in the chapter gives away what's sold after the date on its slider" {
+  set_time_limit(120s)
+  month = each(7, 12)
+  shown = [ragged, with_another_future(ragged, month)].map(plan => {
+    tab = open_with_sales(plan)
+    tab.type("Date of the books", "{month}")
+    tab.texts(css("#ledger")).join("")
+  })
+
+  expect shown[0].contains("Rows total") and shown[0] == shown[1]
 }

@@ -1,6 +1,8 @@
 // The figures here were worked out by a separate model of the same company.
 import test_tabs { BrowserTab, css, open_tab }
-import ../helpers { draw, scroll_to_step }
+import ../helpers { draw, open_with_sales, ragged, scroll_to_step }
+import ../rules/company { Company }
+import ../rules/model { Estimate, Model }
 
 with test_tabs
 
@@ -55,5 +57,33 @@ test "the forecast names the date on the slider as the last one that it uses" {
     tab.type("Date of the books", "{viewed}")
     expect tab.texts(css("#ledger .controls label b")) == [date]
     expect tab.has_text(css("#outlook"), "This uses only the returns that had happened by {date}.")
+  }
+}
+
+fn expected_row(it: Estimate) -> Text {
+  (usual, to_come) = (it.usual.rounded(), it.to_come.rounded())
+  rate = model.percent(it.returned + to_come, it.sold) else ""
+  "{model.name_of(it.month)} {it.sold.with_commas()} {it.returned} {usual} {to_come} {rate}"
+}
+
+test "on every date, the forecasts and what they learn from are the plain model's" {
+  set_time_limit(120s)
+  (tab, whole) = (open_with_sales(ragged), Company(ragged))
+  for viewed in 4..18 {
+    tab.type("Date of the books", "{viewed}")
+    known = Model(whole, viewed)
+    estimates = known.estimates()
+    expect forecast_rows(tab) == estimates.map(expected_row)
+    expect tab.texts(css("#outlook h2")).join("")
+      == if estimates.is_empty() {
+        "No returns are still to come"
+      } else {
+        "About {estimates.sum(it => it.to_come.rounded()).with_noun("return")} still to come"
+      }
+
+    expect tab.has_text(css("#timing"), "in the {known.finished().size} finished month")
+    expect tab.texts(css("#timing .bars span")) == List.filled_by(10, bar => {
+      (known.back_after(bar * 10 + 10) - known.back_after(bar * 10)).with_commas()
+    })
   }
 }

@@ -1,3 +1,4 @@
+import ../helpers { ragged }
 import ./calendar { last_month }
 import ./company { BadMonth, Plan }
 import ./model { Model }
@@ -71,9 +72,8 @@ test "with sound mattresses, only the headline ever rings" (fifties: [u8; 12]) {
 }
 
 test "all three measures read what the plain model does, in every month" {
-  gaps: Plan = [5000, 0, 50, 3000, 0, 0, 0, 0, 4000, 50, 0, 1500]
   bad = BadMonth { month: 9, quality: Quality { percent: 40, fault: each(Fault.all) } }
-  whole = Company(if each(true, false) { boom } else { gaps }, bad)
+  whole = Company(if each(true, false) { boom } else { ragged }, bad)
   found = Measure.all.map(measure => measure.readings(whole))
   for month in 0..month_count {
     expect found.map(readings => readings[month]?.label()) == Model(whole, month).readings()

@@ -14,6 +14,11 @@ fn closing_day(month: Int) -> time.Date {
   first.year_month().last_day()
 }
 
+pub fn name_of(month: Int) -> Text {
+  date = closing_day(month)
+  "{time.month_names[date.month - 1]} {date.year}"
+}
+
 pub data Fraction { top: Int, bottom: Int }
 
 // A half is rounded up.
