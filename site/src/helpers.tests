@@ -2,6 +2,7 @@ import test_tabs { BrowserTab, css, open_tab, wait }
 import ./rules/calendar
 import ./rules/company { Plan }
 import ./rules/link
+import ./rules/model { Model }
 
 // It has the largest and smallest sales, months with none, and a gap that outlasts every trial.
 pub const ragged: Plan = [5000, 0, 50, 3000, 0, 0, 0, 0, 4000, 50, 0, 1500]
@@ -40,4 +41,23 @@ pub fn sales_shown(tab: BrowserTab) -> List<Text> {
     (_, after) = name.cut_text(": ")
     (after else "").cut_text(", ").0
   })
+}
+
+// What a screen reader calls each of the things that a selector matches, if they're siblings.
+pub fn names(tab: BrowserTab, selector: Str) -> List<Text> {
+  (parent, some(kind)) = selector.cut_last(' ') else panic("it needs a parent")
+  List.filled_by(tab.count(css(selector)), i => {
+    tab.attribute(css("{parent} :nth-child({i + 1} of {kind})"), "aria-label") else ""
+  })
+}
+
+// Checks that a sales chart marks just the model's incomplete months, in words and with stripes.
+pub fn expect_sales_marked(tab: BrowserTab, chart: Str, known: Model) {
+  incomplete = known.incomplete().map(month => {
+    "{model.name_of(month)}: {known.sold[month].with_commas()}, incomplete"
+  })
+
+  expect names(tab, "{chart} .sales-bar.striped") == incomplete
+  expect tab.count(css("{chart} .sales-bar.complete")) == known.viewed + 1 - incomplete.size
+  expect tab.count(css("{chart} .sales-bar.planned")) == 17 - known.viewed
 }

@@ -1,6 +1,11 @@
 // The figures here were worked out by a separate model of the same company.
 import test_tabs { BrowserTab, css, open_tab, wait }
-import ../helpers { draw, scroll_to_step }
+import ../helpers {
+  draw, expect_sales_marked, names, open_with_sales, ragged, scroll_to_step, with_another_future,
+}
+import ../rules/company { BadMonth, Company }
+import ../rules/model { Model }
+import ../rules/quality { Quality }
 
 with test_tabs
 
@@ -155,4 +160,62 @@ test "a measure is marked as a winner from the month in which it noticed, and no
     expect lanes_with(tab, ".noticed") == [viewed >= may, viewed >= july, viewed >= may]
     expect lanes_with(tab, ".ring") == lanes_with(tab, ".noticed")
   }
+}
+
+test "on every date, the race has the plain model's readings and incomplete months" {
+  set_time_limit(120s)
+  tab = open_with_sales(ragged)
+  tab.click("Spoil April")
+  tab.click("Weak springs")
+  tab.type("Share of the bad month that comes back", "40")
+  whole =
+    Company(ragged, BadMonth { month: 9, quality: Quality { percent: 40, fault: :weak_springs } })
+  var dots = List.filled(3, List<Text>())
+  for viewed in 0..18 {
+    known = Model(whole, viewed)
+    for lane, reading in known.readings() {
+      if reading is some(rate) { dots[lane].push("{model.name_of(viewed)}: {rate}") }
+    }
+
+    // The race's slider starts at the end of 2026.
+    if viewed < 5 { continue }
+    tab.type("Date of the race", "{viewed}")
+    expect_sales_marked(tab, "#race", known)
+    for lane, name in ["headline", "finished", "forecast"] {
+      expect tab.count(css("#lane-{name} .actual .dot")) == dots[lane].size
+      if viewed == 17 { expect names(tab, "#lane-{name} .actual .dot") == dots[lane] }
+    }
+  }
+}
+
+test "false alarms are counted as they ring, and not ahead of the date" {
+  tab = open_tab("/")
+
+  // The headline is over 18% in August, September and October.
+  for (viewed, count) in [(12, "0 false alarms"), (13, "1 false alarm"), (14, "2 false alarms")] {
+    tab.type("Date of the race", "{viewed}")
+    expect outcomes(tab)[0] == count
+  }
+
+  tab.click("Spoil August")
+  tab.type("Date of the race", "12")
+  expect outcomes(tab)[0] == "Nothing yet"
+  tab.type("Date of the race", "13")
+  expect outcomes(tab)[0] == "Rang, but would have anyway"
+}
+
+test "the race's lanes and result give away nothing that's sold after its date" {
+  set_time_limit(120s)
+  may = 10
+  shown = [ragged, with_another_future(ragged, may)].map(plan => {
+    tab = open_with_sales(plan)
+    tab.click("Spoil April")
+    tab.type("Date of the race", "{may}")
+    (
+      tab.texts(css("#result, .lane")),
+      ["headline", "finished", "forecast"].map(lane => lines(tab, lane)),
+    )
+  })
+
+  expect shown[0].0.size == 4 and shown[0] == shown[1]
 }

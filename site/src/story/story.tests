@@ -1,5 +1,7 @@
 import test_tabs { BrowserTab, css, open_tab }
-import ../helpers { scroll_to_step }
+import ../helpers { expect_sales_marked, names, open_with_sales, ragged, scroll_to_step }
+import ../rules/company { Company }
+import ../rules/model { Model }
 
 with test_tabs
 
@@ -49,4 +51,30 @@ test "bars, piles and lines are drawn at their values, in their month's column" 
   middles = tab.bounding_boxes(css("#stage {june}")).map(box => box.x + box.width / 2.0)
   label = tab.bounding_box(css("#stage .axis > :nth-child(12)"))
   expect middles.size == 3 and middles.all(x => x.is_near(label.x + label.width / 2.0, 1.0))
+}
+
+test "at every month's card, the stage has the plain model's figures and incomplete months" {
+  set_time_limit(120s)
+  (tab, whole) = (open_with_sales(ragged), Company(ragged))
+  for month in 6..18 {
+    scroll_to_step(tab, "{month}")
+    known = Model(whole, month)
+    (returned, sold) = (known.column_total(month), known.sold[month])
+    headline = model.percent(returned, sold)
+    expect tab.texts(css("#stage dd"))
+      == [returned.with_commas(), sold.with_commas(), headline else "none"]
+    expect tab.texts(css(".step.current h3")) == [headline else "No rate"]
+    expect_sales_marked(tab, "#stage", known)
+    expect tab.count(css(".pile")) == month + 1
+    expect tab.count(css("#stage .headline .dot")) == known.sold.count(it => it > 0)
+    expect tab.texts(css(".arrivals .count"))
+      == known.months()
+        .map(bought => known.cell(bought, month))
+        .filter(it => it > 0)
+        .map(it => "{it}")
+  }
+
+  year = Model(whole, 17)
+  expect names(tab, "#stage .pile")
+    == year.months().map(month => "{model.name_of(month)}: {year.column_total(month)} sent back")
 }
