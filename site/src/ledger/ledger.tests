@@ -61,6 +61,9 @@ test "a month can be chosen by its row, its column or a cell" {
   tab.click("Bought in February 2027")
   expect tab.texts(css(".division")) == ["222 ÷ 2,900 = 7.7%", "406 ÷ 2,900 = 14.0%"]
   expect numbers(tab, "#across li b") == [50, 97, 87, 159, 13]
+  expect tab.texts(css("#across li"))[3] == "159 came back in May"
+  expect tab.attribute(css(".in-row .cell", text: "159"), "data-tip")
+    == "159 bought in February came back in May"
   expect tab.has_text(css("#down"), "looks too low") and tab.has_text(css("#across"), "true rate")
   tab.click("Sent back in June 2027")
   expect tab.has_text(css("#down"), "about right")
@@ -110,6 +113,13 @@ test "on every date, each figure and mark in the triangle is the plain model's" 
     expect tab.texts(css(".triangle tfoot tr")) == expected_margins(known)
     total = known.months().sum(month => known.row_total(month)).with_commas()
     expect tab.texts(css("#agreement")) == ["Rows total {total}. Columns total {total}."]
+
+    expect tab.count(css(".triangle thead button:disabled")) == 17 - viewed
+    worst = known.months()
+      .filter(month => known.sold[month] > 0)
+      .max_by(month => F64(known.column_total(month)) / F64(known.sold[month]))
+    expect tab.texts(css("#down h3"))
+      == ["↓ Sent back in {model.name_of(worst else panic("July had sales"))}"]
 
     // A month's last trials end in the fourth month after it.
     expect tab.count(css(".triangle .open.striped"))

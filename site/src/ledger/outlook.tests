@@ -18,6 +18,8 @@ test "at the party, more returns are still to come than have come so far" {
     "November 2026 1,160 60 59 104 14.1%",
     "December 2026 1,620 30 30 200 14.2%",
   ]
+  december = tab.bounding_boxes(css("#forecasts tbody tr:last-child .progress i"))
+  expect (december[0].width / december[1].width).is_near(30.0 / 200.0, 0.02)
   expect tab.has_text(css("#timing"), "in the 2 finished months")
   expect tab.texts(css("#timing .bars span")).join(" ") == "7 12 9 7 5 5 8 10 14 24"
 }

@@ -1,5 +1,5 @@
 // The figures here were worked out by a separate model of the same company.
-import test_tabs { BrowserTab, css, open_tab, wait }
+import test_tabs { BoundingBox, BrowserTab, css, open_tab, wait }
 import ../helpers {
   draw, expect_sales_marked, names, open_with_sales, ragged, scroll_to_step, with_another_future,
 }
@@ -159,6 +159,16 @@ test "a measure is marked as a winner from the month in which it noticed, and no
     expect lanes_with(tab, ".winner") == [viewed >= may, false, viewed >= may]
     expect lanes_with(tab, ".noticed") == [viewed >= may, viewed >= july, viewed >= may]
     expect lanes_with(tab, ".ring") == lanes_with(tab, ".noticed")
+    expect result(tab) == match viewed {
+      5..=7 => "The bad mattresses haven't been sold yet."
+      8..=9 => "Nobody has noticed yet."
+      else => "The headline and the forecast noticed together."
+    }
+
+    // Until it notices, a lane is labeled with its reading on this date.
+    labeled = if viewed < july { viewed } else { july }
+    expect tab.name_of(css("#lane-finished .dot:has(span)")).starts_with(model.name_of(labeled))
+    expect tab.count(css("#race .axis > .current:nth-child({viewed + 1})")) == 1
   }
 }
 
@@ -218,4 +228,15 @@ test "the race's lanes and result give away nothing that's sold after its date" 
   })
 
   expect shown[0].0.size == 4 and shown[0] == shown[1]
+}
+
+fn bottom_of(box: BoundingBox) -> F64 { box.y + box.height }
+
+test "the alarm is drawn at 18%, on the scale that the readings use" {
+  tab = spoil_and_finish("March")
+  floor = bottom_of(tab.bounding_box(css("#lane-finished .plot")))
+  ring = tab.bounding_box(css("#lane-finished .ring"))
+  height_of_35 = floor - (ring.y + ring.height / 2.0)
+  height_of_alarm = floor - bottom_of(tab.bounding_box(css("#lane-finished .alarm")))
+  expect (height_of_alarm / height_of_35 * 35.0).is_near(18.0, 0.5)
 }

@@ -20,3 +20,8 @@ test "the account still reads properly when sales stop, and when they start agai
   expect account(Books(whole, 11)) == "Nothing was sold, and none came back."
   expect account(Books(whole, 12)).ends_with(" came back. They were all bought this month.")
 }
+
+test "a month's own buyers aren't named among the earlier months" {
+  told = account(Books(Company([0, 0, 50, 5000, 0, 0, 0, 0, 0, 0, 0, 0]), 9))
+  expect told.ends_with(" of those were bought in earlier months.")
+}

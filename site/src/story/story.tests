@@ -64,6 +64,10 @@ test "at every month's card, the stage has the plain model's figures and incompl
     expect tab.texts(css("#stage dd"))
       == [returned.with_commas(), sold.with_commas(), headline else "none"]
     expect tab.texts(css(".step.current h3")) == [headline else "No rate"]
+    expect tab.has_text(
+      css(".step.current .account"),
+      ", and {if returned == 0 { "none" } else { "{returned}" }} came back.",
+    )
     expect_sales_marked(tab, "#stage", known)
     expect tab.count(css(".pile")) == month + 1
     expect tab.count(css("#stage .headline .dot")) == known.sold.count(it => it > 0)
@@ -77,4 +81,13 @@ test "at every month's card, the stage has the plain model's figures and incompl
   year = Model(whole, 17)
   expect names(tab, "#stage .pile")
     == year.months().map(month => "{model.name_of(month)}: {year.column_total(month)} sent back")
+}
+
+test "the stage stays in 2026 until the reader has drawn and predicted" {
+  tab = open_tab("/")
+  for step in ["sales", "guess"] {
+    scroll_to_step(tab, step)
+    expect tab.count(css("#step-{step}.current")) == 1
+    expect tab.texts(css("#stage .date")) == ["December 31, 2026"]
+  }
 }

@@ -1,5 +1,6 @@
 import test_tabs { BrowserTab, css, open_tab }
 import ../helpers { draw, scroll_to_step }
+import ../rules/rate { Rate }
 
 with test_tabs
 
@@ -52,4 +53,8 @@ test "redrawing sales at the end moves the headline, and a year without sales ha
   expect tab.texts(css("#stage dd")) == ["0", "0", "none"]
   expect tab.has_text(css("#step-verdict .range"), "there was no headline at all")
   expect verdict_shown(tab).starts_with("The months that you predicted had no sales")
+}
+
+test "a headline that never moves isn't given as a range" {
+  expect headline_range(List.filled(18, Rate.of(14, 100))) == "In 2027 the headline said 14.0%."
 }
