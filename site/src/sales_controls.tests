@@ -59,6 +59,15 @@ test "the arrow keys draw too" {
   expect tab.attribute(stage_pad(), "aria-valuetext") == "February: 2,350"
 }
 
+test "the keys stop at December, and at 0 and 5,000" {
+  tab = open_at_sales()
+  for _ in 0..7 { tab.press_in(stage_pad(), "pageup") }
+  expect tab.attribute(stage_pad(), "aria-valuetext") == "January: 5,000"
+  for _ in 0..12 { tab.press_in(stage_pad(), "right") }
+  for _ in 0..4 { tab.press_in(stage_pad(), "pagedown") }
+  expect tab.attribute(stage_pad(), "aria-valuetext") == "December: 0"
+}
+
 test "trying a shape doesn't lose the reader's own sketch" {
   tab = open_at_sales()
   draw(tab, stage_pad(), [(0, 20.0)])

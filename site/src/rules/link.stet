@@ -9,6 +9,10 @@ pub fn write(plan: Plan) -> Text { plan.map(sold => "{sold}").join("-") }
 
 // This is none unless the text is a plan that could have been drawn.
 pub fn read(text: Str) -> Plan? {
+  claim if result is some(plan) {
+    every sold in plan { sold % 50 == 0 }
+  }
+
   var plan = List<Sales>()
   for part in text.split('-') {
     sold = try Sales.of(try part.to_int())

@@ -1,5 +1,6 @@
 // Some years of sales to start a sketch from.
 import ./company { Plan }
+import ./link { sales_step }
 
 pub table Shape | label: Str {
   cool_off      | "Boom, then cool"
@@ -14,3 +15,6 @@ pub table Shape.plan(self) -> Plan {
   :keep_climbing => [1800, 2000, 2200, 2400, 2650, 2900, 3200, 3500, 3850, 4200, 4600, 5000]
   :holidays      => [1800, 3400, 2000, 2000, 4400, 2200, 3200, 2200, 4000, 2200, 5000, 2600]
 }
+
+// A shape could have been drawn by hand. Otherwise its link would be refused.
+claim every shape: Shape { every sold in shape.plan() { sold % sales_step == 0 } }

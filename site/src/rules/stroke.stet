@@ -9,7 +9,7 @@ pub data Mark { month: FutureMonth, value: Int }
 
 // The nearest value that the scale allows.
 pub fn Scale.snap(self, value: F64) -> Int {
-  claim 0 <= result <= @top
+  claim 0 <= result <= @top and result % @step == 0
 
   (value / F64(@step)).round().to_int_clamped(0, @top / @step) * @step
 }
