@@ -93,6 +93,21 @@ pub proof fn complete_months_stay_complete(
   }
 }
 
+// Once a month has ended, every date's books count all that ever came back in it.
+pub proof fn past_totals_are_final(company: Company, month: Month, viewed: Month) {
+  require month <= viewed
+  claim Books(company, viewed).returned_in(month)
+    == company.cohorts.sum(it => it.returned_in(month))
+
+  spec books = Books(company, viewed)
+  prove every i in 0..=viewed {
+    books.cohorts[i].returned_in(month) == company.cohorts[i].returned_in(month)
+  }
+
+  prove books.returned_in(month) == company.cohorts[..=viewed].sum(it => it.returned_in(month))
+  prove company.cohorts[viewed + 1..].sum(it => it.returned_in(month)) == 0
+}
+
 // Whatever the reader draws or spoils after a date, the books for that date stay as they were.
 pub proof fn later_changes_are_unseen(plan: Plan, redrawn: Plan, bad: BadMonth?, viewed: Month) {
   require every month in 0..=viewed {

@@ -66,6 +66,21 @@ pub fn Measure.readings(self, company: Company) -> Readings {
   List.filled_by(month_count, month => @read(Books(company, month)))
 }
 
+// The headline that the page draws for a month is that month's column in the triangle of any later
+// date, over that month's sales.
+pub proof fn headlines_match_the_triangle(company: Company, month: Month, viewed: Month) {
+  require month <= viewed
+
+  spec column = Triangle(Books(company, viewed)).by_return_month[month]
+  claim match Measure.headline.readings(company)[month] {
+    some(rate) => rate.returns == column and rate.sales == company.cohorts[month].sold
+    none => company.cohorts[month].sold == 0
+  }
+
+  books.past_totals_are_final(company, month, month)
+  books.past_totals_are_final(company, month, viewed)
+}
+
 // Nothing that's sold or sent back after a date changes a reading up to that date.
 pub proof fn readings_ignore_the_future(measure: Measure, a: Company, b: Company, viewed: Month) {
   require forecast.share_a_past(a, b, viewed)

@@ -25,7 +25,9 @@ pub data Fraction { top: Int, bottom: Int }
 pub fn Fraction.rounded(self) -> Int { (2 * @top + @bottom) / (2 * @bottom) }
 
 // Either neighbor of an exact half will do.
-pub fn Fraction.is_nearest(self, whole: Int) -> Bool { 2 * (whole * @bottom - @top).abs() <= @bottom }
+pub fn Fraction.is_nearest(self, whole: Int) -> Bool {
+  2 * (whole * @bottom - @top).abs() <= @bottom
+}
 
 data Return { bought: Int, returned: Int, night: Int }
 

@@ -17,4 +17,6 @@ pub table Shape.plan(self) -> Plan {
 }
 
 // A shape could have been drawn by hand. Otherwise its link would be refused.
-claim every shape: Shape { every sold in shape.plan() { sold % sales_step == 0 } }
+claim every shape: Shape {
+  every sold in shape.plan() { sold % sales_step == 0 }
+}
