@@ -105,7 +105,6 @@ pub proof fn past_totals_are_final(company: Company, month: Month, viewed: Month
   }
 
   prove books.returned_in(month) == company.cohorts[..=viewed].sum(it => it.returned_in(month))
-  prove company.cohorts[viewed + 1..].sum(it => it.returned_in(month)) == 0
 }
 
 // Whatever the reader draws or spoils after a date, the books for that date stay as they were.
