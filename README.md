@@ -16,17 +16,26 @@ It's written in Stet, and has no server. Stet's pages are experimental, and this
 These are proved for every sketch, bad month and date.
 
 - **Every return belongs to one sale,** made in the same month or an earlier one. It comes within that sale's hundred nights, and no mattress comes back twice.
-- **Totals by purchase month and by return month agree exactly.** Each return in the books is counted in the cell for its own two months, and the columns' totals are the counts that the headline divides.
-- **A month is incomplete exactly when one of its trials is still running.** A month that's called complete never gets another return.
-- **Forecasts use only what had happened by the date being viewed.** The books for a date hold every return up to it and none after. Two companies with the same past get the same forecasts, whatever their futures.
-- **Every sound month's true rate is 14%,** to the nearest mattress, however sales go.
+- **Totals by purchase month and by return month agree exactly.** Each return in the books is counted in the cell for its own two months. A month's headline is its column's total over its sales, in the triangle of that date or any later one.
+- **A month is incomplete exactly when one of its trials is still running.** Each month with sales is listed once, as incomplete or as finished. Once the books call it complete, they have every return that it will ever get, and it stays complete.
+- **Forecasts use only what had happened by the date being viewed.** The books for a date hold every return up to it and none after. Two companies with the same past get the same forecasts, whatever their futures, so redrawing or spoiling a later month changes nothing.
+- **Each incomplete month has a forecast,** as soon as any month has finished. It starts from that month's returns so far, and never expects fewer, or more than were sold. The counts that it learns from are those of all the finished months, and no others.
+- **Each reading in the race comes from its own month's books,** so nothing that happens later can change it.
+- **A measure wins when it has noticed by the date being viewed, and no other noticed earlier.** None notices a bad month before it's sold.
+- **Every sound month's true rate is 14%,** to the nearest mattress, however sales go. The bad month's is the share that the reader chose, and it changes no other month's returns.
+- **Working out the books, the triangle, the forecasts, the readings and the winners always finishes,** without a panic.
 
-The proofs are about calls that finish without a panic, and cover site/src/rules/ but not the drawing. These are only tested:
+### Where the proofs stop
 
-- that the page shows those figures, marks the incomplete months, and forecasts from the books for the date on its slider
-- that the table of months matches the real calendar
-- the forecast's arithmetic and accuracy, the rates, and which measure wins the race
-- drawing, scrolling, the prediction's score, links, and fitting a phone
+They cover site/src/rules/, and say nothing of what a view draws, or of which date, sales and readings it passes to the rules. They count days by the page's own table of months. These are only tested:
+
+- that the page shows those figures, marks the incomplete months and the winners, and keeps to the date on its slider. The triangle, the forecasts, the stage and the race are compared with a plain model on every date, for one awkward year of sales. The ledger and the race must also read the same when later sales are changed.
+- that the table of months matches the real calendar, for all eighteen
+- the forecast's arithmetic, and which month the race's last two measures report. These are compared with the same model, which is in rules/model.tests.
+- the forecast's accuracy, and the nights on which mattresses come back
+- drawing, scrolling, the story's sentences, the prediction's score, links, and fitting a phone
+
+The views' indexes and ranges are checked as the page runs.
 
 ## What was decided here
 
@@ -35,12 +44,12 @@ The brief leaves these open.
 - The page covers July 2026 to December 2027, and the books are viewed at a month's end. Sales go from 0 to 5,000 a month, in steps of 50.
 - Nothing is random. Sales are spread evenly over a month, and returns follow one invented pattern, with a rush as the trial ends. Real figures would be noisier, and the page says so.
 - A month with no sales has no rate, and isn't marked incomplete, since it has no trials.
-- A forecast compares an incomplete month's returns with what the finished months had after as many nights, and supposes that it keeps that pace. A handful of returns counts for less, and there's no forecast until some month has finished.
+- A forecast compares an incomplete month's returns with what the finished months had after as many nights, and supposes that it keeps that pace. The pace is judged as if five more returns had come right on time, so that a handful counts for less. There's no forecast until some month has finished.
 - A measure *notices* the bad month when it goes over 18% and wouldn't have without it. The bad month is only in the last chapter, so the story above it stays true.
 - A prediction is scored against the sales as they're drawn now. It isn't kept after a reload, and nor is the bad month.
 
 ## The code
 
-In site/src/, rules/ has the model and its claims, with no vars or views. Read cohort.stet, books.stet, triangle.stet and forecast.stet in that order. story/, ledger/ and race/ are the three chapters, charts/ has what they draw with, and sketch.stet holds what the reader has drawn.
+In site/src/, rules/ has the model and its claims, with no vars or views. Read cohort.stet, books.stet, triangle.stet, forecast.stet and measures.stet in that order. story/, ledger/ and race/ are the three chapters, charts/ has what they draw with, and sketch.stet holds what the reader has drawn.
 
 The page uses Stet's look, tooltips and toasts, and extra/data_table for the forecasts. The triangle is a plain `<table>`, since it's a heat map with totals along two edges and an outlined column, and must not be sorted or turned into cards. The tabs widget wasn't used for the shapes of sales, because they set a value and have no panels.
