@@ -19,7 +19,7 @@ These are proved for every sketch, bad month and date.
 - **Totals by purchase month and by return month agree exactly.** Each return in the books is counted in the cell for its own two months. A month's headline is its column's total over its sales, in the triangle of that date or any later one.
 - **A month is incomplete exactly when one of its trials is still running.** Each month with sales is listed once, as incomplete or as finished. Once the books call it complete, they have every return that it will ever get, and it stays complete.
 - **Forecasts use only what had happened by the date being viewed.** The books for a date hold every return up to it and none after. Two companies with the same past get the same forecasts, whatever their futures, so redrawing or spoiling a later month changes nothing.
-- **Each incomplete month has a forecast,** as soon as any month has finished. It starts from that month's returns so far, and never expects fewer, or more than were sold. The counts that it learns from are those of all the finished months, and no others.
+- **Each incomplete month has a forecast,** as soon as any month has finished. It starts from that month's returns so far, and never expects fewer, or more than were sold. The counts of returns by night, which are there for it to learn from, cover all the finished months and no others.
 - **Each reading in the race comes from its own month's books,** so nothing that happens later can change it.
 - **A measure wins when it has noticed by the date being viewed, and no other noticed earlier.** None notices a bad month before it's sold.
 - **Every sound month's true rate is 14%,** to the nearest mattress, however sales go. The bad month's is the share that the reader chose, and it changes no other month's returns.
@@ -31,7 +31,7 @@ They cover site/src/rules/, and say nothing of what a view draws, or of which da
 
 - that the page shows those figures, marks the incomplete months and the winners, and keeps to the date on its slider. The triangle, the forecasts, the stage and the race are compared with a plain model on every date, for one awkward year of sales. The ledger and the race must also read the same when later sales are changed.
 - that the table of months matches the real calendar, for all eighteen
-- the forecast's arithmetic, and which month the race's last two measures report. These are compared with the same model, which is in rules/model.tests.
+- how the forecast uses those counts, and which month's rate the race's last two measures report. These are compared with the same model, which is in rules/model.tests.
 - the forecast's accuracy, and the nights on which mattresses come back
 - drawing, scrolling, the story's sentences, the prediction's score, links, and fitting a phone
 
