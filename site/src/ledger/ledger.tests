@@ -56,6 +56,11 @@ test "the worst headline is explained first" {
   expect tab.has_text(css("#across"), "Incomplete. The last trial has 8 nights to run")
 }
 
+test "the worst headline can be the very last one" {
+  tab = open_with_sales(List.filled(11, 2000) + [50])
+  expect tab.texts(css("#down h3")) == ["↓ Sent back in December 2027"]
+}
+
 test "a month can be chosen by its row, its column or a cell" {
   tab = open_tab("/")
   tab.click("Bought in February 2027")
