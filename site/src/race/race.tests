@@ -92,6 +92,25 @@ test "a late fault in December isn't noticed by anyone" {
   expect outcomes(tab).all(text => text == "Hadn't noticed by the year's end")
 }
 
+test "weak springs aren't noticed in the month that they're sold, even with the headline at 18%" {
+  tab = open_with_sales([150, 100, 0, 50, 150, 50, 50, 150, 150, 50, 150, 50])
+  tab.click("Spoil July")
+  tab.click("Weak springs")
+  tab.type("Share of the bad month that comes back", "20")
+  tab.type("Date of the race", "12")
+  expect result(tab) == "Nobody has noticed yet."
+  expect tab.texts(css("#lane-headline .dot span")) == ["18.0%"]
+}
+
+test "weak springs in January don't make January's headline look better" {
+  tab = spoil_and_finish("January")
+  tab.click("Weak springs")
+  tab.type("Share of the bad month that comes back", "22")
+  tab.type("Date of the race", "6")
+  expect tab.texts(css("#lane-headline .dot span")) == ["8.2%"]
+  expect tab.texts(css("#step-6 h3")) == ["8.2%"]
+}
+
 test "Pause and the slider stop the replay, and another month starts it again" {
   tab = open_tab("/")
   tab.click("Spoil March")
