@@ -118,3 +118,10 @@ pub proof fn later_changes_are_unseen(plan: Plan, redrawn: Plan, bad: BadMonth?,
     Books(Company(redrawn, bad), viewed) == Books(Company(plan), viewed)
   }
 }
+
+// The books show no sign of weak springs until some buyer has slept on them for over sixty nights.
+pub proof fn weak_springs_are_unseen_at_first(plan: Plan, bad: BadMonth, viewed: Month) {
+  require bad.quality.fault == :weak_springs
+  require calendar.last_day(viewed) <= calendar.first_day(bad.month) + 60
+  claim Books(Company(plan, bad), viewed) == Books(Company(plan), viewed)
+}

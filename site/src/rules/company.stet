@@ -61,10 +61,24 @@ pub fn Company.new(plan: Plan, bad: BadMonth? = none) -> Company {
   Company { cohorts }
 }
 
-// A bad month never hides a return of its own, and leaves every other month as it was.
+// A bad month has no fewer returns in all, and leaves every other month as it was.
 pub proof fn a_bad_month_only_adds_its_own_returns(plan: Plan, bad: BadMonth, month: Month) {
   spec spoiled = Company(plan, bad).cohorts[month]
   spec sound = Company(plan).cohorts[month]
   claim spoiled.sold == sound.sold and spoiled.returns.size >= sound.returns.size
   claim if month != bad.month { spoiled == sound }
+}
+
+// Whoever would have sent a sound mattress back still does, on the same day. So a bad month can't
+// make any month's returns look lower.
+pub proof fn a_bad_month_hides_no_return(
+  plan: Plan,
+  bad: BadMonth,
+  bought: Month,
+  returned: Month,
+) {
+  spec spoiled = Company(plan, bad).cohorts[bought]
+  spec sound = Company(plan).cohorts[bought]
+  claim every it in sound.returns { spoiled.returns.has(it) }
+  claim spoiled.returned_in(returned) >= sound.returned_in(returned)
 }

@@ -137,6 +137,17 @@ pub proof fn nothing_is_noticed_early(trace: Trace, plan: Plan, bad: BadMonth, v
   readings_ignore_the_future(trace.measure, Company(plan, bad), Company(plan), bad.month - 1)
 }
 
+// Nor with noticing weak springs before any of them can have sagged.
+pub proof fn weak_springs_are_noticed_late(trace: Trace, plan: Plan, bad: BadMonth, month: Month) {
+  require trace.actual == trace.measure.readings(Company(plan, bad))
+  require trace.without == trace.measure.readings(Company(plan))
+  require bad.quality.fault == :weak_springs
+  require calendar.last_day(month) <= calendar.first_day(bad.month) + 60
+  claim trace.alarm(month) != :true_alarm
+
+  books.weak_springs_are_unseen_at_first(plan, bad, month)
+}
+
 // The measures that noticed before any other did. There are several if they tied.
 pub fn first_to_notice(traces: [Trace], viewed: Month) -> List<Measure> {
   claim never panics
