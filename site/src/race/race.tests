@@ -61,7 +61,7 @@ test "a bad March plays out a month at a time, and the forecast wins" {
     "Noticed in July, 4 months later",
     "Noticed in March, the same month",
   ]
-  expect tab.texts(css(".lane .dot span")) == ["19.9%", "35.0%", "34.3%"]
+  expect tab.texts(css(".lane .dot span")) == ["19.8%", "35.0%", "35.1%"]
   expect tab.count(css("#lane-forecast .winner")) == 1 and tab.count(css(".winner")) == 1
 }
 
@@ -148,7 +148,7 @@ test "the band lies over the bad month on every chart, and the ring is where it 
   march = tab.bounding_box(css("#race .axis > :nth-child(9)"))
   bands = tab.bounding_boxes(css("#race .band"))
   expect bands.size == 4 and bands.all(band => band.x.is_near(march.x, 1.0))
-  june = tab.bounding_box(css(`#lane-headline [aria-label="June 2027: 19.9%"]`))
+  june = tab.bounding_box(css(`#lane-headline [aria-label="June 2027: 19.8%"]`))
   expect tab.bounding_box(css("#lane-headline .ring")).overlaps(june)
 }
 

@@ -124,4 +124,7 @@ pub proof fn weak_springs_are_unseen_at_first(plan: Plan, bad: BadMonth, viewed:
   require bad.quality.fault == :weak_springs
   require calendar.last_day(viewed) <= calendar.first_day(bad.month) + 60
   claim Books(Company(plan, bad), viewed) == Books(Company(plan), viewed)
+
+  sold = company.sales_in(plan, bad.month)
+  cohort.springs_are_sound_at_first(bad.month, sold, bad.quality, calendar.last_day(viewed))
 }

@@ -15,6 +15,15 @@ test "sales are spread evenly over the days of their month" {
   expect days.count(it => it == day) == 10
 }
 
+test "a fault's returns are spread evenly over the month's sales" {
+  spoiled =
+    Cohort(january, 5000, Quality { percent: each(20, 33, 40), fault: each(quality.Fault.all) })
+  for first in 0..5000 by 500 {
+    count = spoiled.returns.count(it => first <= it.sale < first + 500)
+    expect (count * 10 - spoiled.returns.size).abs() <= 10
+  }
+}
+
 test "January is incomplete until the last night of its last buyer's trial" {
   cohort = Cohort(january, 50, quality.sound)
   may_11 = 314

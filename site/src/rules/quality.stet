@@ -29,44 +29,48 @@ table usual_weight(night: Night) -> Int {
   else    => 12
 }
 
-// These add up to 500 too.
-table sagging_weight(night: Night) -> Int {
-  1..=60  => 0
-  61..=80 => 10
-  else    => 15
-}
+// No spring sags before this night.
+const first_sagging_night = 61
 
-fn Quality.weight(self, night: Night) -> Int {
-  faulty = match @fault {
+fn Fault.weight(self, night: Night) -> Int {
+  match self {
     :hard_foam => usual_weight(night)
-    :weak_springs => sagging_weight(night)
+    :weak_springs => if night <= 80 { 10 } else { 15 }
   }
-
-  usual_percent * usual_weight(night) + (@percent - usual_percent) * faulty
 }
 
-// The running totals of the nights' weights, from which a night can be picked.
-pub type Timing { totals: List<Int> }
-  claim @totals.size == trial_nights
+// The running totals of the weights from `first_night` on, from which a night can be picked.
+pub type Timing { pub readonly first_night: Night, totals: List<Int> }
+  claim @totals.size == trial_nights - @first_night + 1
 
-pub fn Quality.timing(self) -> Timing {
+// When the mattresses that have this fault come back.
+pub fn Fault.timing(self) -> Timing {
+  claim if self == :weak_springs { result.first_night > 60 }
+
+  first_night: Night = if self == :weak_springs { first_sagging_night } else { 1 }
   var totals = List<Int>(), total = 0
-  for night in 1..=trial_nights {
+  for night in first_night..=trial_nights {
     total += @weight(night)
     totals.push(total)
   }
 
-  Timing { totals }
+  Timing { first_night, totals }
 }
+
+// Those who dislike a sound mattress take as long to decide as those who get hard foam.
+pub fn usual_timing() -> Timing { Fault.hard_foam.timing() }
 
 const golden_ratio = 0.618_033_988_749_895
 
 // The night of a month's nth return. Steps of the golden ratio cover the weights evenly, so the
 // page has no luck in it, and whatever a rate does is caused by the reader's sketch.
 pub fn Timing.night_of(self, nth: Int) -> Night {
+  claim result >= @first_night
+
   share = (F64(nth + 1) * golden_ratio).floor_mod(1.0)
-  point = share * F64(@totals[trial_nights - 1])
+  last = @totals.size - 1
+  point = share * F64(@totals[last])
 
   // The last night takes whatever the others leave, so no rounding can go past the trial's end.
-  1 + @totals[..trial_nights - 1].partition_point(total => F64(total) <= point)
+  @first_night + @totals[..last].partition_point(total => F64(total) <= point)
 }
