@@ -57,6 +57,15 @@ test "an alarm that a slump would have set off anyway isn't counted as noticing"
   expect headline_trace.noticed(september) is none
 }
 
+test "the forecast rings for a month that's just over 18%, beside one that's just under" {
+  plan: Plan = [1900, 2100, 1900, 2500, 3100, 2800, 3250, 3650, 4300, 4850, 4400, 4950]
+  (may, september) = (10, 14)
+  bad = BadMonth { month: may, quality: Quality { percent: 35, fault: :weak_springs } }
+  expected = forecast.forecasts(Books(Company(plan, bad), september))
+  expect expected.any(it => (it.returned + it.to_come) * 100 > it.sold * 18)
+  expect race(plan, may, :weak_springs)[2].alarm(september) == :true_alarm
+}
+
 test "no measure notices a bad month before it's made" (sales: [cohort.Sales; 12], bad: BadMonth) {
   plan: Plan = sales.map(sold => sold)
   for measure in Measure.all {
