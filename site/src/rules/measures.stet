@@ -43,6 +43,21 @@ fn latest_finished(books: Books) -> Rate? {
 
 // The highest rate that's forecast for a month that is still on trial.
 fn worst_forecast(books: Books) -> Rate? {
+  spec expected = forecast.forecasts(books)
+  claim (result is none) == expected.is_empty()
+  claim if result is some(worst) {
+    any it in expected {
+      worst.returns == it.returned + it.to_come and worst.sales == it.sold
+    }
+  }
+
+  // No month is forecast to do worse, by however little.
+  claim if result is some(worst) {
+    every it in expected {
+      (it.returned + it.to_come) * worst.sales <= worst.returns * it.sold
+    }
+  }
+
   rates = forecast.forecasts(books).filter_map(it => Rate.of(it.returned + it.to_come, it.sold))
   rates.max_by(rate => rate.tenths())
 }
