@@ -20,7 +20,7 @@ live chosen = if @picked is some(month) and month <= @viewed { month } else { wo
 
 fn worst_month() -> Month {
   months = @books.cohorts.map(cohort => cohort.month)
-  months.max_by(month => sketch.headlines[month]?.tenths() else 0)
+  months.max_by(month => sketch.headlines[month]?.rank() else 0)
     else panic("the books have at least one month")
 }
 

@@ -15,6 +15,23 @@ pub fn Rate.percent(self) -> F64 { F64(@returns) * 100.0 / F64(@sales) }
 
 pub fn Rate.is_above(self, percent: Int) -> Bool { @returns * 100 > percent * @sales }
 
+// A key for finding the highest rate. It's fine enough that no two different rates share one.
+pub fn Rate.rank(self) -> Int { @returns * max_sales * max_sales / @sales }
+
+pub proof fn ranks_are_exact(a: Rate, b: Rate) {
+  claim if a.rank() <= b.rank() { a.returns * b.sales <= b.returns * a.sales }
+
+  // Two different rates are at least one part in `both` apart, and a rank counts finer parts.
+  spec parts = max_sales * max_sales
+  spec both = a.sales * b.sales
+  prove 0 < both <= parts
+  prove a.returns * parts < (a.rank() + 1) * a.sales
+  prove a.returns * b.sales * parts < (a.rank() + 1) * both
+  prove b.rank() * b.sales <= b.returns * parts
+  prove b.rank() * both <= b.returns * a.sales * parts
+  prove if a.rank() <= b.rank() { a.rank() * both <= b.rank() * both }
+}
+
 // The rate in tenths of a percent, rounded to the nearest.
 pub fn Rate.tenths(self) -> Int {
   claim -@sales < 2 * (result * @sales - @returns * 1000) <= @sales
