@@ -18,6 +18,43 @@ test "a sketch goes in the address without moving the page, and survives a reloa
   expect tab.texts(css(`#step-sales [aria-pressed="true"]`)) == ["My sketch"]
 }
 
+test "Back leaves the page with the sales in its address, and Forward brings the sketch again" {
+  tab = open_tab("/")
+  tab.click("Scroll to begin ↓")
+  wait(2s)
+  scroll_to_step(tab, "sales")
+  draw(tab, css("#stage .pad"), [(0, 20.0)])
+  wait(1s)
+  tab.back()
+  wait(1s)
+  expect not tab.address().contains("sales") and sales_shown(tab)[0] == "2,200"
+  tab.forward()
+  wait(1s)
+  expect tab.address() == "/{drawn}" and sales_shown(tab)[0] == "1,000"
+}
+
+test "a sketch survives a reload that comes straight after the stroke" {
+  tab = open_tab("/")
+  scroll_to_step(tab, "sales")
+  draw(tab, css("#stage .pad"), [(0, 20.0)])
+  tab.reload()
+  expect sales_shown(tab)[0] == "1,000"
+}
+
+test "a sketch that a stray stroke on a shape has replaced can be got back" {
+  tab = open_tab("/")
+  scroll_to_step(tab, "sales")
+  draw(tab, css("#stage .pad"), [(0, 20.0), (5, 50.0), (11, 80.0)])
+  wait(1s)
+  sketched = sales_shown(tab)
+  tab.click(css("#step-sales button", text: "Level off"))
+  draw(tab, css("#stage .pad"), [(5, 50.0), (5, 80.0)])
+  wait(1s)
+  for _ in 0..2 { tab.back() }
+  expect sales_shown(tab) == sketched
+  expect tab.texts(css(`#step-sales [aria-pressed="true"]`)) == ["My sketch"]
+}
+
 test "the copied link has the sales that are showing" {
   tab = open_tab("/{drawn}")
   tab.click("Copy a link to these sales")
