@@ -1,4 +1,5 @@
-import test_tabs { css, open_tab, wait }
+import random
+import test_tabs { BrowserTab, css, open_tab, wait }
 import ./helpers { draw, sales_shown, scroll_to_step }
 
 with test_tabs
@@ -53,6 +54,65 @@ test "a sketch that a stray stroke on a shape has replaced can be got back" {
   for _ in 0..2 { tab.back() }
   expect sales_shown(tab) == sketched
   expect tab.texts(css(`#step-sales [aria-pressed="true"]`)) == ["My sketch"]
+}
+
+type Move = stroke | shape | back | forward | reload
+
+fn expect_sales(tab: BrowserTab, expected: Plan) {
+  expect sales_shown(tab) == expected.map(sold => sold.with_commas())
+  (_, text) = tab.address().cut_text("?sales=")
+  expect link.read(text else link.write(Shape.cool_off.plan())) == expected
+}
+
+test "whatever the reader does, the page and its address agree, and Back finds all earlier sales" {
+  set_time_limit(240s)
+  var rng = random.new(each(1, 2))
+  var moves = List.filled_by(15, i => Move.all[i % 5]) + [Move.stroke, Move.stroke, Move.shape]
+  rng.shuffle(edit moves)
+  tab = open_tab("/")
+  var history: List<Plan> = [Shape.cool_off.plan()], at = 0
+  for move in moves {
+    var sales = history[at]
+    match move {
+      :stroke => {
+        (column, thousands) = (rng.below(11), 1 + rng.below(4))
+        scroll_to_step(tab, "sales")
+        draw(tab, css("#stage .pad"), [(column, F64(thousands * 20)), (column + 1, 50.0)])
+        (sales[column], sales[column + 1]) = (thousands * 1000, 2500)
+      }
+      :shape => {
+        shape = Shape.all[rng.below(4)]
+        tab.click(css("#step-sales button", text: shape.label))
+        sales = shape.plan()
+      }
+      :back => if at > 0 {
+        tab.back()
+        at -= 1
+        sales = history[at]
+      }
+      :forward => if at + 1 < history.size {
+        tab.forward()
+        at += 1
+        sales = history[at]
+      }
+      :reload => tab.reload()
+    }
+
+    if sales != history[at] {
+      at += 1
+      history.truncate(at)
+      history.push(sales)
+    }
+
+    wait(1s)
+    expect_sales(tab, history[at])
+  }
+
+  expect at > 0
+  for earlier in reverse history[..at] {
+    tab.back()
+    expect_sales(tab, earlier)
+  }
 }
 
 test "the copied link has the sales that are showing" {
