@@ -13,7 +13,10 @@ import ./rules/stroke { Mark, Scale }
 pub const sales_scale = Scale { top: max_sales, step: link.sales_step }
 pub const guess_scale = Scale { top: 30, step: 1 }
 
-pub var plan: Plan = Shape.cool_off.plan()
+// The sales are kept in the address alone, so they survive a reload and can be shared, and Back
+// undoes a change to them.
+live linked = router.query("sales")
+pub live plan: Plan = link.read(@linked else "") else Shape.cool_off.plan()
 
 // The last plan that was drawn by hand, which is kept so that trying a shape doesn't lose it.
 pub var own_plan: Plan? = none
@@ -26,38 +29,31 @@ pub live headlines = Measure.headline.readings(@company)
 
 pub live link_text = link.write(@plan)
 
-// The address follows the sales, so that they survive a reload and can be shared.
-task keep_in_address {
-  if router.query("sales") is some(text) { open_link(text) }
-  loop {
-    written = @link_text
-    await until @link_text != written
+task follow_address {
+  restart on @linked
 
-    // Browsers limit how often an address may change, and a stroke changes the sales many times.
-    await sleep(400ms)
-    router.replace("?sales={@link_text}")
-  }
-}
-
-fn open_link(text: Str) {
-  linked = link.read(text) else {
+  if @linked is some(text) and link.read(text) is none {
     toasts.show(
       "That link's sales couldn't be read, so here are some to start from.",
       kind: :warning,
     )
-    return
   }
 
-  @plan = linked
-  if not Shape.all.any(shape => shape.plan() == linked) { @own_plan = linked }
+  if not Shape.all.any(shape => shape.plan() == @plan) { @own_plan = @plan }
+}
+
+// Changes that have the same name, such as those of one stroke, are undone together.
+fn change_plan(changed: Plan, name: Str = "") {
+  if changed != @plan { router.step("?sales={link.write(changed)}", name: name) }
 }
 
 pub fn draw_sales(marks: [Mark]) {
-  for mark in marks { @plan[mark.month - first_future_month] = mark.value }
-  @own_plan = @plan
+  var drawn = @plan
+  for mark in marks { drawn[mark.month - first_future_month] = mark.value }
+  change_plan(drawn, name: "stroke")
 }
 
-pub fn use_plan(plan: Plan) { @plan = plan }
+pub fn use_plan(plan: Plan) { change_plan(plan) }
 
 pub fn draw_prediction(marks: [Mark]) {
   for mark in marks { @prediction[mark.month - first_future_month] = mark.value }
