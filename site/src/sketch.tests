@@ -56,6 +56,23 @@ test "a sketch that a stray stroke on a shape has replaced can be got back" {
   expect tab.texts(css(`#step-sales [aria-pressed="true"]`)) == ["My sketch"]
 }
 
+test "a reload while a shape is being tried doesn't lose the reader's own sketch" {
+  tab = open_tab("/{drawn}")
+  tab.click(css("#step-sales button", text: "Level off"))
+  tab.reload()
+  expect tab.texts(css(`#step-sales [aria-pressed="true"]`)) == ["Level off"]
+  tab.click(css("#step-sales button", text: "My sketch"))
+  expect tab.address() == "/{drawn}"
+}
+
+test "a prediction survives a reload, but a new tab starts with none" {
+  tab = open_tab("/")
+  tab.click("It stays at 8%")
+  tab.reload()
+  expect tab.has_text(css("#step-verdict .score"), "Over 12 months")
+  expect open_tab("/").has_text(css("#step-verdict .score"), "You didn't make a prediction")
+}
+
 type Move = stroke | shape | back | forward | reload
 
 fn expect_sales(tab: BrowserTab, expected: Plan) {
