@@ -1,6 +1,6 @@
 import random
 import test_tabs { BrowserTab, css, open_tab, wait }
-import ./helpers { draw, sales_shown, scroll_to_step }
+import ./helpers { draw, names, sales_shown, scroll_to_step }
 
 with test_tabs
 
@@ -130,6 +130,41 @@ test "whatever the reader does, the page and its address agree, and Back finds a
     tab.back()
     expect_sales(tab, earlier)
   }
+}
+
+// The sales, the sketch behind "My sketch" if there is one, and the prediction.
+fn drawings(tab: BrowserTab) -> (List<Text>, List<Text?>, List<Text>) {
+  own = "#step-sales .shapes > :nth-child(5) rect"
+  heights = List.filled_by(tab.count(css(own)), i => {
+    tab.attribute(css("{own}:nth-of-type({i + 1})"), "height")
+  })
+
+  (sales_shown(tab), heights, names(tab, ".prediction .dot"))
+}
+
+test "whatever the reader has drawn or rubbed out, a reload leaves it all as it was" {
+  set_time_limit(240s)
+  var rng = random.new(each(1, 2))
+  var moves = ["sales", "sales", "guess", "guess", "Level off", "It stays at 8%", "Rub it out"]
+  rng.shuffle(edit moves)
+  tab = open_tab("/")
+  for move in moves {
+    if move is "sales" | "guess" {
+      scroll_to_step(tab, move)
+      draw(tab, css("#stage .pad"), List.filled_by(2, _ => (rng.below(12), F64(5 + rng.below(90)))))
+    } else {
+      button = css("#step-sales button, #step-guess button", text: move)
+      if tab.is_enabled(button) { tab.click(button) }
+    }
+
+    scroll_to_step(tab, "verdict")
+    before = drawings(tab)
+    tab.reload()
+    scroll_to_step(tab, "verdict")
+    expect drawings(tab) == before
+  }
+
+  expect drawings(tab).1.size == 12
 }
 
 test "the copied link has the sales that are showing" {
