@@ -25,8 +25,8 @@ body { background: var(--paper); color: var(--ink) }
 
 h1, h2, h3 { font-family: var(--font-heading); text-wrap: balance }
 
-button:not(.plain, .ghost, .primary) { border: 1px solid light-dark(#d3ccbd, #454a70); background: var(--sheet) }
-button:not(.plain, .ghost, .primary):enabled:hover { border-color: var(--soft-ink) }
+:where(main) button:not(.plain, .ghost, .primary) { border: 1px solid light-dark(#d3ccbd, #454a70); background: var(--sheet) }
+:where(main) button:not(.plain, .ghost, .primary):enabled:hover { border-color: var(--soft-ink) }
 
 .sales-ink { color: var(--sales) }
 .returns-ink { color: var(--returns) }

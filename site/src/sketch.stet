@@ -1,5 +1,6 @@
 // What the reader has drawn, and the company that follows from it.
 import router
+import storage
 import widgets/toasts
 import ./rules/calendar { first_future_month }
 import ./rules/cohort { max_sales }
@@ -19,9 +20,12 @@ live linked = router.query("sales")
 pub live plan: Plan = link.read(@linked else "") else Shape.cool_off.plan()
 
 // The last plan that was drawn by hand, which is kept so that trying a shape doesn't lose it.
-pub var own_plan: Plan? = none
+live saved_sketch = storage.slot<Plan?>("sketch", none, area: :session)
+pub live own_plan = @saved_sketch.value
 
-pub var prediction: Guess = guess.blank
+// Like the sketch, this lasts as long as the tab does, and isn't part of a link.
+live saved_prediction = storage.slot("prediction", guess.blank, area: :session)
+pub live prediction: Guess = @saved_prediction.value
 
 // Every one of this company's mattresses is sound.
 pub live company = Company(@plan)
@@ -39,7 +43,7 @@ task follow_address {
     )
   }
 
-  if not Shape.all.any(shape => shape.plan() == @plan) { @own_plan = @plan }
+  if not Shape.all.any(shape => shape.plan() == @plan) { @saved_sketch.set(@plan) }
 }
 
 // Changes that have the same name, such as those of one stroke, are undone together.
@@ -56,7 +60,9 @@ pub fn draw_sales(marks: [Mark]) {
 pub fn use_plan(plan: Plan) { change_plan(plan) }
 
 pub fn draw_prediction(marks: [Mark]) {
-  for mark in marks { @prediction[mark.month - first_future_month] = mark.value }
+  var drawn = @prediction
+  for mark in marks { drawn[mark.month - first_future_month] = mark.value }
+  predict(drawn)
 }
 
-pub fn predict(prediction: Guess) { @prediction = prediction }
+pub fn predict(prediction: Guess) { @saved_prediction.set(prediction) }

@@ -1,5 +1,5 @@
 import random
-import test_tabs { BrowserTab, css, open_tab, wait }
+import test_tabs { BrowserTab, css, open_blank_tab, open_tab, wait }
 import ./helpers { draw, names, sales_shown, scroll_to_step }
 
 with test_tabs
@@ -71,6 +71,24 @@ test "a prediction survives a reload, but a new tab starts with none" {
   tab.reload()
   expect tab.has_text(css("#step-verdict .score"), "Over 12 months")
   expect open_tab("/").has_text(css("#step-verdict .score"), "You didn't make a prediction")
+}
+
+test "the reader can still draw and predict when the browser has no room to save" {
+  tab = open_tab("/")
+  tab.set_storage_full(true)
+  scroll_to_step(tab, "sales")
+  draw(tab, css("#stage .pad"), [(0, 20.0)])
+  scroll_to_step(tab, "guess")
+  draw(tab, css("#stage .pad"), [(0, 20.0), (1, 30.0), (2, 40.0)])
+  expect tab.texts(css(`#step-sales [aria-pressed="true"]`)) == ["My sketch"]
+  expect tab.has_text(css("#step-verdict .score"), "Over 3 months")
+}
+
+test "a saved prediction or sketch that's the wrong length is ignored" {
+  tab = open_blank_tab()
+  for key in ["prediction", "sketch"] { tab.store(:session, key, "[50]") }
+  tab.visit("/")
+  expect tab.is_disabled("Rub it out") and tab.count(css("#step-sales button")) == 4
 }
 
 type Move = stroke | shape | back | forward | reload
