@@ -1,4 +1,4 @@
-import test_tabs { css, open_tab }
+import test_tabs { css, open_blank_tab, open_tab, wait }
 
 with test_tabs
 
@@ -15,4 +15,12 @@ test "July and August are complete, and the four months since are marked incompl
   expect tab.count(css("#stage .sales-bar.striped")) == 4
   expect tab.is_visible(css(`#stage [aria-label="August 2026: 420, complete"]`))
   expect tab.is_visible(css(`#stage [aria-label="September 2026: 590, incomplete"]`))
+}
+
+test "a phone on its side has room to draw sales" {
+  tab = open_blank_tab()
+  tab.resize(844, 390)
+  tab.visit("/#step-sales")
+  wait(2s)
+  expect tab.bounding_box("Sales in 2027").height >= 60.0
 }
