@@ -24,3 +24,35 @@ test "a phone on its side has room to draw sales" {
   wait(2s)
   expect tab.bounding_box("Sales in 2027").height >= 60.0
 }
+
+test "in a window of any shape, each step's charts can be read and drawn on beside its card" {
+  set_time_limit(240s)
+  (width, height) = each(
+    (320, 460),
+    (320, 568),
+    (390, 750),
+    (568, 320),
+    (667, 375),
+    (844, 390),
+    (932, 430),
+    (800, 540),
+    (800, 550),
+    (768, 1024),
+    (1280, 400),
+    (1920, 1080),
+  )
+  tab = open_blank_tab()
+  tab.resize(width, height)
+  for step in ["sales", "guess", "14", "play"] {
+    tab.visit("/#step-{step}")
+    wait(2s)
+    expect tab.count(css("#step-{step}.current")) == 1
+    for plot in tab.bounding_boxes(css("#stage .plot")) {
+      expect plot.height >= 20.0 and plot.y >= 0.0 and plot.y + plot.height <= F64(height)
+    }
+
+    if step is "sales" | "guess" { expect tab.bounding_box(css("#stage .pad")).height >= 60.0 }
+    expect not tab.bounding_box(css("#stage")).overlaps(tab.bounding_box(css(".current .words")))
+    expect not tab.overflows_horizontally(css("html, #stage"))
+  }
+}
