@@ -25,7 +25,7 @@ figure.tall { flex: 8 }
 .returns figcaption { position: absolute; top: 0.5rem; right: 0 }
 .returns .on-left { right: auto; left: 0 }
 
-@media (max-width: 56rem) {
+@media (max-width: 56rem), (max-height: 34rem) {
   #stage { gap: 0.3rem; padding: 0.5rem 1.1rem 0.8rem 0.3rem; border-width: 0 0 1px; border-radius: 0 }
   .returns { margin: -0.2rem 0 0.3rem }
   .date, dd { font-size: 1rem }

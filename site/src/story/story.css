@@ -33,14 +33,23 @@ blockquote small { display: block; font-size: 0.72rem; color: var(--soft-ink) }
 .ruth { background: #cfd2f7 }
 .otis { background: #f3df9b }
 
-/* On a narrow screen the stage is on top, and the cards slide under it. */
-@media (max-width: 56rem) {
-  .story { --line: 80svh; display: block; padding: 0 }
-  .pinned { z-index: 2; height: 56svh; padding: 0 }
-  .cards { max-width: 36rem; margin: 0 auto; padding: 1rem 1.1rem 0 }
-  .step { min-height: 40svh; scroll-margin-top: 58svh }
-  .step.tall { min-height: 60svh }
+@media (max-width: 56rem), (max-height: 34rem) {
   .words { gap: 0.55rem; font-size: 0.95rem; line-height: 1.45 }
   h2 { font-size: 1.4rem }
   h3 { font-size: 2.2rem }
+}
+
+/* A short screen, such as a phone on its side, gives the stage all of its height. */
+@media (max-height: 34rem) and (min-width: 34rem) {
+  .story { grid-template-columns: minmax(12rem, 1fr) minmax(0, 2fr); gap: 1rem; padding: 0 0 0 1rem }
+  .pinned { padding: 0 }
+}
+
+/* On any other narrow screen the stage is on top, and the cards slide under it. */
+@media (max-width: 56rem) and (height > 34rem), (width < 34rem) {
+  .story { --line: 80svh; --stage: clamp(56svh, 19rem, 68svh); display: block; padding: 0 }
+  .pinned { z-index: 2; height: var(--stage); padding: 0 }
+  .cards { max-width: 36rem; margin: 0 auto; padding: 1rem 1.1rem 0 }
+  .step { min-height: 40svh; scroll-margin-top: calc(var(--stage) + 2svh) }
+  .step.tall { min-height: 60svh }
 }
