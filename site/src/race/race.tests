@@ -217,6 +217,17 @@ test "on every date, the race has the plain model's readings and incomplete mont
   }
 }
 
+// The words and figures that a lane shows without being hovered over.
+fn lane_words(tab: BrowserTab, lane: Str) -> List<Text> {
+  tab.texts(css("#lane-{lane}")).join(" ").words().list().map(word => "{word}")
+}
+
+test "the slider alone finds what the forecast read after it had noticed" {
+  tab = spoil_and_finish("March")
+  tab.type("Date of the race", "12")
+  expect lane_words(tab, "forecast").has("14.5%")
+}
+
 test "false alarms are counted as they ring, and not ahead of the date" {
   tab = open_tab("/")
 
