@@ -202,7 +202,8 @@ test "on every date, the race has the plain model's readings and incomplete mont
   var dots = List.filled(3, List<Text>())
   for viewed in 0..18 {
     known = Model(whole, viewed)
-    for lane, reading in known.readings() {
+    readings = known.readings()
+    for lane, reading in readings {
       if reading is some(rate) { dots[lane].push("{model.name_of(viewed)}: {rate}") }
     }
 
@@ -212,6 +213,7 @@ test "on every date, the race has the plain model's readings and incomplete mont
     expect_sales_marked(tab, "#race", known)
     for lane, name in ["headline", "finished", "forecast"] {
       expect tab.count(css("#lane-{name} .actual .dot")) == dots[lane].size
+      if readings[lane] is some(rate) { expect lane_words(tab, name).has(rate) }
       if viewed == 17 { expect names(tab, "#lane-{name} .actual .dot") == dots[lane] }
     }
   }
