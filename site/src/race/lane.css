@@ -26,3 +26,8 @@ small { color: var(--soft-ink); font-size: 0.75rem }
   figcaption small { display: block; font-size: 0.64rem }
   .outcome { font-size: 0.66rem }
 }
+
+/* On a phone the outcome takes two lines, which leaves the reading room for one. */
+@media (max-width: 30rem) {
+  .outcome { flex: none; max-width: 8.2rem; text-align: center; white-space: normal }
+}
