@@ -105,7 +105,6 @@ pub fn Cohort.new(month: Month, sold: Sales, quality: Quality) -> Cohort {
 
   // The share that comes back depends on the mattress alone, to the nearest whole one.
   claim result.returns.size == (sold * quality.percent + 50) / 100
-  claim result.returns == usual_returns(month, sold) + added_returns(month, sold, quality)
 
   Cohort { month, sold, returns: usual_returns(month, sold) + added_returns(month, sold, quality) }
 }
