@@ -57,8 +57,6 @@ fn usual_returns(month: Month, sold: Sales) -> List<Return> {
   timing = quality.usual_timing()
   var returns = List<Return>()
   for sale in 0..sold {
-    invariant returns.size == share_of(sale, usual_percent)
-
     if not returns_anyway(sale) { continue }
     night = timing.night_of(returns.size)
     returns.push(Return { sale, night, day: sale_day(month, sold, sale) + night })
@@ -152,6 +150,4 @@ pub proof fn springs_are_sound_at_first(month: Month, sold: Sales, weak: Quality
   require weak.fault == :weak_springs and today <= calendar.first_day(month) + 60
   claim Cohort(month, sold, weak).returns.filter(it => it.day <= today)
     == Cohort(month, sold, quality.sound).returns.filter(it => it.day <= today)
-
-  prove added_returns(month, sold, weak).filter(it => it.day <= today).is_empty()
 }

@@ -32,6 +32,7 @@ table usual_weight(night: Night) -> Int {
 // No spring sags before this night.
 const first_sagging_night = 61
 
+// The same for a fault's own returns, from the first night on which there are any.
 fn Fault.weight(self, night: Night) -> Int {
   match self {
     :hard_foam => usual_weight(night)

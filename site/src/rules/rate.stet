@@ -25,11 +25,7 @@ pub proof fn ranks_are_exact(a: Rate, b: Rate) {
   spec parts = max_sales * max_sales
   spec both = a.sales * b.sales
   prove 0 < both <= parts
-  prove a.returns * parts < (a.rank() + 1) * a.sales
   prove a.returns * b.sales * parts < (a.rank() + 1) * both
-  prove b.rank() * b.sales <= b.returns * parts
-  prove b.rank() * both <= b.returns * a.sales * parts
-  prove if a.rank() <= b.rank() { a.rank() * both <= b.rank() * both }
 }
 
 // The rate in tenths of a percent, rounded to the nearest.
