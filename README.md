@@ -2,7 +2,7 @@
 
 A web page about why a hundred-night trial makes a mattress company's return rate look low while it grows, and alarming when it stops.
 
-Scroll down. You draw next year's sales and predict the rate, by dragging or with the arrow keys. Then each month's buyers send their mattresses back as you scroll. A triangle of purchase month against return month shows why the headline moved, and a slider opens the books on any month's end. Last, you spoil one month's mattresses and see which of three measures notices first. Your sales are kept in the page's address, so you can share them.
+Scroll down. You draw next year's sales and predict the rate, by dragging or with the arrow keys. Then each month's buyers send their mattresses back as you scroll. A triangle of purchase month against return month shows why the headline moved, and a slider opens the books on any month's end. Last, you spoil one month's mattresses and see which of three measures notices first. Your sales are kept in the page's address, so you can share them, and Back undoes a change to them.
 
     stet run --watch                    # serves it at http://127.0.0.1:8080
     stet prove --thorough               # proves the claims
@@ -10,6 +10,15 @@ Scroll down. You draw next year's sales and predict the rate, by dragging or wit
     stet release                        # writes the site to site/dist
 
 It's written in Stet, and has no server. Stet's pages are experimental, and this one has only been tried in Chromium.
+
+## Questions for the owner
+
+- **Should the alarm go by the rate as it's shown?** It goes by the exact rate, so 18.02% rings, and is labeled 18.0%. Spoil May on the opening sales to see one.
+- **Should a prediction stay with the sales that it was made for?** It's scored against the sales as they are now, so redrawing them changes the score.
+- **Should "It stays at 8%" and "Rub it out" have an undo?** Each replaces a drawn prediction for good.
+- **Should a reload or a link keep the bad month?** Neither does.
+- **Should the Tab key lead straight to the charts that you draw on?** A chart takes keys only while its card is being read, and comes before the cards. So you reach the sales by Shift+Tab, and the prediction from there by Space and then Tab.
+- **Should the page warn that a tiny month's forecast is rough?** A month of 50 sales can be forecast at 10%, and end at 14%.
 
 ## The rules that it keeps
 
@@ -20,9 +29,10 @@ These are proved for every sketch, bad month and date.
 - **A month is incomplete exactly when one of its trials is still running.** Each month with sales is listed once, as incomplete or as finished. Once the books call it complete, they have every return that it will ever get, and it stays complete.
 - **Forecasts use only what had happened by the date being viewed.** The books for a date hold every return up to it and none after. Two companies with the same past get the same forecasts, whatever their futures, so redrawing or spoiling a later month changes nothing.
 - **Each incomplete month has a forecast,** as soon as any month has finished. It starts from that month's returns so far, and never expects fewer, or more than were sold. The counts of returns by night, which are there for it to learn from, cover all the finished months and no others.
-- **Each reading in the race comes from its own month's books,** so nothing that happens later can change it.
-- **A measure wins when it has noticed by the date being viewed, and no other noticed earlier.** None notices a bad month before it's sold.
+- **Each reading in the race comes from its own month's books,** so nothing that happens later can change it. No incomplete month has a worse forecast than the one that's reported.
+- **A measure wins when it has noticed by the date being viewed, and no other noticed earlier.** None notices a bad month before it's sold, or weak springs until some have been slept on for over sixty nights.
 - **Every sound month's true rate is 14%,** to the nearest mattress, however sales go. The bad month's is the share that the reader chose, and it changes no other month's returns.
+- **A bad month only adds returns.** Whoever would have sent a sound mattress back still does, on the same day.
 - **Working out the books, the triangle, the forecasts, the readings and the winners always finishes,** without a panic.
 
 ### Where the proofs stop
@@ -31,9 +41,9 @@ They cover site/src/rules/, and say nothing of what a view draws, or of which da
 
 - that the page shows those figures, marks the incomplete months and the winners, and keeps to the date on its slider. The triangle, the forecasts, the stage and the race are compared with a plain model on every date, for one awkward year of sales. The ledger and the race must also read the same when later sales are changed.
 - that the table of months matches the real calendar, for all eighteen
-- how the forecast uses those counts, and which month's rate the race's last two measures report. These are compared with the same model, which is in rules/model.tests.
+- how the forecast uses those counts, and that each of the race's three measures is given its own formula. These are compared with the same model, which is in rules/model.tests.
 - the forecast's accuracy, and the nights on which mattresses come back
-- drawing, scrolling, the story's sentences, the prediction's score, links, and fitting a phone
+- drawing, scrolling, the story's sentences, the prediction's score, links, Back and reloading, and fitting a phone either way up
 
 The views' indexes and ranges are checked as the page runs.
 
@@ -46,7 +56,7 @@ The brief leaves these open.
 - A month with no sales has no rate, and isn't marked incomplete, since it has no trials.
 - A forecast compares an incomplete month's returns with what the finished months had after as many nights, and supposes that it keeps that pace. The pace is judged as if five more returns had come right on time, so that a handful counts for less. There's no forecast until some month has finished.
 - A measure *notices* the bad month when it goes over 18% and wouldn't have without it. The bad month is only in the last chapter, so the story above it stays true.
-- A prediction is scored against the sales as they're drawn now. It isn't kept after a reload, and nor is the bad month.
+- The prediction and "My sketch" last as long as the tab does, even through a reload. "My sketch" is the latest sales that weren't one of the shapes.
 
 ## The code
 
