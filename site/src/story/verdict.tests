@@ -58,3 +58,61 @@ test "redrawing sales at the end moves the headline, and a year without sales ha
 test "a headline that never moves isn't given as a range" {
   expect headline_range(List.filled(18, Rate.of(14, 100))) == "In 2027 the headline said 14.0%."
 }
+
+const for_other_sales = "Your prediction was for other sales."
+const bring_back = "Bring those sales back"
+
+fn choose_shape(tab: BrowserTab, label: Str) { tab.click(css("#race button", text: label)) }
+
+fn shape_shown(tab: BrowserTab) -> List<Text> {
+  tab.texts(css(`#race .shapes [aria-pressed="true"]`))
+}
+
+test "other sales leave a prediction unscored, even after a reload, until its own are brought back" {
+  tab = open_tab("/")
+  tab.click("It stays at 8%")
+  expect verdict_shown(tab).contains("off by 6.3 points")
+  choose_shape(tab, "Keep climbing")
+  for _ in 0..2 {
+    scroll_to_step(tab, "verdict")
+    expect verdict_shown(tab) == for_other_sales
+    expect tab.count(css(".prediction")) == 0 and not tab.has_text(css("#stage"), "Your prediction")
+    tab.reload()
+  }
+
+  scroll_to_step(tab, "verdict")
+  tab.click(css("#step-verdict button", text: bring_back))
+  expect shape_shown(tab) == ["Boom, then cool"]
+    and verdict_shown(tab).contains("off by 6.3 points")
+  expect tab.count(css(".prediction .dot")) == 12 and tab.has_text(css("#stage"), "Your prediction")
+  tab.back()
+  expect shape_shown(tab) == ["Keep climbing"] and verdict_shown(tab) == for_other_sales
+}
+
+test "drawing on one month moves the whole prediction to the sales that are showing" {
+  tab = open_tab("/")
+  tab.click("It stays at 8%")
+  choose_shape(tab, "Keep climbing")
+  scroll_to_step(tab, "guess")
+  expect tab.count(css(".prediction .dot")) == 12
+  expect tab.has_text(css("#step-guess"), for_other_sales)
+  tab.press_in("Your prediction of the headline rate", "up")
+  expect verdict_shown(tab)
+    == "Over 12 months, your prediction was off by 3.4 points on average. Your biggest miss was December, when you said 8% and it was 12.1%."
+  choose_shape(tab, "Boom, then cool")
+  expect verdict_shown(tab) == for_other_sales
+}
+
+test "sales that are redrawn as they were get their score back, and a blank prediction has no sales" {
+  tab = open_tab("/")
+  tab.click("It stays at 8%")
+  scroll_to_step(tab, "sales")
+  tab.press_in("Sales in 2027", "up")
+  expect verdict_shown(tab) == for_other_sales and tab.count(bring_back) == 2
+  tab.press_in("Sales in 2027", "down")
+  expect verdict_shown(tab).contains("off by 6.3 points")
+  choose_shape(tab, "Level off")
+  tab.click("Rub it out")
+  expect verdict_shown(tab) == "You didn't make a prediction, which is one way to be safe."
+  expect tab.count(bring_back) == 0
+}
