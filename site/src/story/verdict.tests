@@ -1,6 +1,11 @@
-import test_tabs { BrowserTab, css, open_tab }
+import random
+import test_tabs { BrowserTab, css, open_tab, wait }
 import ../helpers { draw, scroll_to_step }
+import ../rules/company { Company, Plan }
+import ../rules/link
+import ../rules/model { Fraction, Model }
 import ../rules/rate { Rate }
+import ../rules/shapes { Shape }
 
 with test_tabs
 
@@ -115,4 +120,96 @@ test "sales that are redrawn as they were get their score back, and a blank pred
   tab.click("Rub it out")
   expect verdict_shown(tab) == "You didn't make a prediction, which is one way to be safe."
   expect tab.count(bring_back) == 0
+}
+
+type Move =
+  | shape
+  | more_sales
+  | fewer_sales
+  | back
+  | reload
+  | stroke
+  | key
+  | stays
+  | rub_out
+  | bring
+
+// What the verdict's first sentence should be, from the plain model's headlines.
+fn expected_score(percents: [Int?], sales: Plan) -> Text {
+  year = Model(Company(sales), 17)
+  var misses = List<Int>()
+  for i, entry in percents {
+    percent = entry else continue
+    tenths = Fraction { top: year.column_total(i + 6) * 1000, bottom: sales[i] }.rounded()
+    misses.push((percent * 10 - tenths).abs())
+  }
+
+  if misses.size == 1 { return "You predicted only" }
+  average = Fraction { top: misses.sum(), bottom: misses.size }.rounded()
+  "Over {misses.size} months, your prediction was off by {average / 10}.{average % 10} points"
+}
+
+fn sales_in_address(tab: BrowserTab) -> Plan {
+  link.read(tab.address().cut_text("?sales=").1 else "") else Shape.cool_off.plan()
+}
+
+test "whatever the reader does, a prediction is scored just while the sales it was drawn on show" {
+  set_time_limit(240s)
+  var rng = random.new(each(1, 2, 3))
+  var moves = List.filled_by(20, i => Move.all[i % 10]) + [Move.shape, Move.shape, Move.bring]
+  rng.shuffle(edit moves)
+  tab = open_tab("/")
+  var percents = guess.blank, made_for: Plan? = none
+  for move in [Move.stays, Move.shape] + moves {
+    match move {
+      :shape => choose_shape(tab, Shape.all[rng.below(3)].label)
+      :more_sales | :fewer_sales => {
+        scroll_to_step(tab, "play")
+        tab.press_in("Sales in 2027", if move == :more_sales { "up" } else { "down" })
+      }
+      :back => if tab.address().contains("sales") { tab.back() }
+      :reload => tab.reload()
+      :stroke => {
+        (column, tens) = (rng.below(12), 1 + rng.below(2))
+        scroll_to_step(tab, "guess")
+        draw(tab, css("#stage .pad"), [(column, F64(tens) * 100.0 / 3.0)])
+        percents[column] = tens * 10
+      }
+      :key => {
+        scroll_to_step(tab, "guess")
+        for key in List.filled(11, "left") + ["up"] { tab.press_in(css("#stage .pad"), key) }
+        percents[0] = (percents[0] else 8) + 1
+      }
+      :stays => {
+        tab.click("It stays at 8%")
+        percents = List.filled(12, some(8))
+      }
+      :rub_out => if made_for is not none {
+        tab.click("Rub it out")
+        (percents, made_for) = (guess.blank, none)
+      }
+      :bring => if made_for is some(own) and own != sales_in_address(tab) {
+        tab.click(css("#step-{["guess", "verdict"][rng.below(2)]} button", text: bring_back))
+        expect sales_in_address(tab) == own
+      }
+    }
+
+    wait(1s)
+    showing = sales_in_address(tab)
+    if move is :stroke | :key | :stays { made_for = showing }
+    is_for_others = made_for is some(own) and own != showing
+    expect verdict_shown(tab).starts_with(match made_for {
+      none => "You didn't make a prediction"
+      some(_) if is_for_others => for_other_sales
+      some(own) => expected_score(percents, own)
+    })
+
+    expect tab.has_text(css("#step-guess"), for_other_sales) == is_for_others
+    expect tab.count(bring_back) == if is_for_others { 2 } else { 0 }
+    step = ["sales", "guess", "10", "verdict", "play"][rng.below(5)]
+    scroll_to_step(tab, step)
+    has_line = step == "guess" or (step != "play" and not is_for_others)
+    expect tab.count(css(".prediction .dot"))
+      == if has_line { percents.count(it => it is not none) } else { 0 }
+  }
 }
