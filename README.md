@@ -14,7 +14,6 @@ It's written in Stet, and has no server. Stet's pages are experimental, and this
 ## Questions for the owner
 
 - **Should the alarm go by the rate as it's shown?** It goes by the exact rate, so 18.02% rings, and is labeled 18.0%. Spoil May on the opening sales to see one.
-- **Should a prediction stay with the sales that it was made for?** It's scored against the sales as they are now, so redrawing them changes the score.
 - **Should "It stays at 8%" and "Rub it out" have an undo?** Each replaces a drawn prediction for good.
 - **Should a reload or a link keep the bad month?** Neither does.
 - **Should the Tab key lead straight to the charts that you draw on?** A chart takes keys only while its card is being read, and comes before the cards. So you reach the sales by Shift+Tab, and the prediction from there by Space and then Tab.
@@ -33,6 +32,7 @@ These are proved for every sketch, bad month and date.
 - **A measure wins when it has noticed by the date being viewed, and no other noticed earlier.** None notices a bad month before it's sold, or weak springs until some have been slept on for over sixty nights.
 - **Every sound month's true rate is 14%,** to the nearest mattress, however sales go. The bad month's is the share that the reader chose, and it changes no other month's returns.
 - **A bad month only adds returns.** Whoever would have sent a sound mattress back still does, on the same day.
+- **A prediction is only ever scored against the sales that it's kept with,** and has no score while any others show. The miss that's quoted is one of its own months, on those sales. A blank prediction has no sales.
 - **Working out the books, the triangle, the forecasts, the readings and the winners always finishes,** without a panic.
 
 ### Where the proofs stop
@@ -43,7 +43,8 @@ They cover site/src/rules/, and say nothing of what a view draws, or of which da
 - that the table of months matches the real calendar, for all eighteen
 - how the forecast uses those counts, and that each of the race's three measures is given its own formula. These are compared with the same model, which is in rules/model.tests.
 - the forecast's accuracy, and the nights on which mattresses come back
-- drawing, scrolling, the story's sentences, the prediction's score, links, Back and reloading, and fitting a phone either way up
+- that drawing a prediction keeps it with the sales then showing, and the arithmetic of its score. Both are compared with a plain model, through random strokes, shapes, Back and reloads.
+- drawing, scrolling, the story's sentences, links, Back and reloading, and fitting a phone either way up
 
 The views' indexes and ranges are checked as the page runs.
 
@@ -56,7 +57,9 @@ The brief leaves these open.
 - A month with no sales has no rate, and isn't marked incomplete, since it has no trials.
 - A forecast compares an incomplete month's returns with what the finished months had after as many nights, and supposes that it keeps that pace. The pace is judged as if five more returns had come right on time, so that a handful counts for less. There's no forecast until some month has finished.
 - A measure *notices* the bad month when it goes over 18% and wouldn't have without it. The bad month is only in the last chapter, so the story above it stays true.
-- The prediction and "My sketch" last as long as the tab does, even through a reload. "My sketch" is the latest sales that weren't one of the shapes.
+- A prediction belongs to the twelve sales that were showing when it was last drawn on, and drawing on any month moves all of it. While other sales show, it has no score, and its line is drawn only beside its own card. That card and the verdict offer to bring its sales back, which Back undoes.
+- A prediction that an earlier version of the page saved has no sales. It's treated in the same way until it's drawn on, but has none to bring back.
+- The prediction, its sales and "My sketch" last as long as the tab does, even through a reload, and aren't part of a link. "My sketch" is the latest sales that weren't one of the shapes.
 
 ## The code
 

@@ -5,7 +5,7 @@ import widgets/toasts
 import ./rules/calendar { first_future_month }
 import ./rules/cohort { max_sales }
 import ./rules/company { Company, Plan }
-import ./rules/guess { Guess }
+import ./rules/guess { Guess, Prediction }
 import ./rules/link
 import ./rules/measures { Measure }
 import ./rules/shapes { Shape }
@@ -24,8 +24,11 @@ live saved_sketch = storage.slot<Plan?>("sketch", none, area: :session)
 pub live own_plan = @saved_sketch.value
 
 // Like the sketch, this lasts as long as the tab does, and isn't part of a link.
-live saved_prediction = storage.slot("prediction", guess.blank, area: :session)
-pub live prediction: Guess = @saved_prediction.value
+live saved_prediction =
+  storage.slot("prediction", guess.no_prediction, from_text: Prediction.read, area: :session)
+
+pub live prediction = @saved_prediction.value
+pub live is_prediction_stale = @prediction.is_stale(@plan)
 
 // Every one of this company's mattresses is sound.
 pub live company = Company(@plan)
@@ -60,9 +63,9 @@ pub fn draw_sales(marks: [Mark]) {
 pub fn use_plan(plan: Plan) { change_plan(plan) }
 
 pub fn draw_prediction(marks: [Mark]) {
-  var drawn = @prediction
+  var drawn = @prediction.guess
   for mark in marks { drawn[mark.month - first_future_month] = mark.value }
   predict(drawn)
 }
 
-pub fn predict(prediction: Guess) { @saved_prediction.set(prediction) }
+pub fn predict(drawn: Guess) { @saved_prediction.set(Prediction(drawn, @plan)) }

@@ -66,11 +66,13 @@ view Figures(books: Books) {
 
 view Rates(step: Step) {
   live month = step.viewed()
+  live drawn = sketch.prediction.guess
+  live shows_prediction = step == :guess or (step != :play and not sketch.is_prediction_stale)
 
   <figure class="rates" class.tall={step == :guess}>
     <figcaption>
       <b class="returns-ink">"Headline return rate"</b>
-      if step != :play and sketch.prediction != guess.blank {
+      if @shows_prediction and @drawn != guess.blank {
         <span><i class="swatch guess-ink"></i>"Your prediction"</span>
       }
     </figcaption>
@@ -80,7 +82,7 @@ view Rates(step: Step) {
           <b>"True rate: {usual_percent}%"</b>
         </div>
       }
-      if step != :play { <Prediction/> }
+      if @shows_prediction { <Prediction/> }
       <RateLine
         class="headline returns-ink"
         rates={sketch.headlines[..=@month]}
@@ -92,10 +94,10 @@ view Rates(step: Step) {
           class="guess-ink"
           label="Your prediction of the headline rate"
           scale={sketch.guess_scale}
-          values={sketch.prediction}
+          values={@drawn}
           start={celebrated_percent}
           unit="%"
-          hint={if sketch.prediction == guess.blank { "✎ Draw here" } else { "" }}
+          hint={if @drawn == guess.blank { "✎ Draw here" } else { "" }}
           on.draw={sketch.draw_prediction(value)}
         />
       }
@@ -105,7 +107,7 @@ view Rates(step: Step) {
 
 view Prediction() {
   live past: List<F64?> = List.filled(calendar.first_future_month, none)
-  live percents = @past + sketch.prediction.map(entry => entry.map(percent => F64(percent)))
+  live percents = @past + sketch.prediction.guess.map(entry => entry.map(percent => F64(percent)))
 
   <div class="prediction guess-ink">
     <plot.Line values={@percents} top={top_percent} is_dashed={true}/>

@@ -84,14 +84,24 @@ view GuessCard() {
       </button>
       <button
         class="ghost"
-        disabled={sketch.prediction == guess.blank}
+        disabled={sketch.prediction.guess == guess.blank}
         on.click={sketch.predict(guess.blank)}
       >
         "Rub it out"
       </button>
     </div>
+    if sketch.is_prediction_stale {
+      <p class="guess-ink">{verdict.on_stale(sketch.prediction)}</p>
+      <BringSalesBack/>
+    }
     <p class="muted">"Then keep scrolling, and the mattresses will start to come home."</p>
   </Card>
+}
+
+view BringSalesBack() {
+  if sketch.prediction.sales is some(own) {
+    <div><button on.click={sketch.use_plan(own)}>"Bring those sales back"</button></div>
+  }
 }
 
 view MonthCard(month: FutureMonth) {
@@ -114,7 +124,8 @@ view VerdictCard() {
       "Of every month's buyers, {usual_percent} in 100 send the mattress back. They just take their time. "
       {verdict.headline_range(sketch.headlines)}
     </p>
-    <p class="score">{verdict.on_guess(sketch.prediction, sketch.headlines)}</p>
+    <p class="score">{verdict.on_guess(sketch.prediction, sketch.plan)}</p>
+    if sketch.is_prediction_stale { <BringSalesBack/> }
   </Card>
 }
 

@@ -1,6 +1,7 @@
 // The sentences that end the year.
 import ../rules/calendar { first_future_month }
-import ../rules/guess { Guess }
+import ../rules/company { Plan }
+import ../rules/guess { Prediction }
 import ../rules/measures { Readings }
 
 pub fn headline_range(headlines: Readings) -> Text {
@@ -11,12 +12,21 @@ pub fn headline_range(headlines: Readings) -> Text {
   "In 2027 the headline said everything from {lowest.label()} to {highest.label()}."
 }
 
-pub fn on_guess(drawn: Guess, headlines: Readings) -> Text {
-  if drawn == guess.blank {
+pub fn on_stale(prediction: Prediction) -> Text {
+  if prediction.sales is none {
+    return "Your prediction was saved without its sales. Draw on it again to have it scored."
+  }
+
+  "Your prediction was for other sales."
+}
+
+pub fn on_guess(prediction: Prediction, showing: Plan) -> Text {
+  if prediction.guess == guess.blank {
     return "You didn't make a prediction, which is one way to be safe."
   }
 
-  score = guess.score(drawn, headlines)
+  if prediction.is_stale(showing) { return on_stale(prediction) }
+  score = prediction.score(showing)
     else return "The months that you predicted had no sales, so they had no rate."
   worst = score.worst
   detail = "{calendar.name(worst.month)}, when you said {worst.guessed}% and it was {worst.actual.label()}."

@@ -1,5 +1,5 @@
 import random
-import test_tabs { BrowserTab, css, open_tab, wait }
+import test_tabs { BrowserTab, css, open_blank_tab, open_tab, wait }
 import ../helpers { draw, scroll_to_step }
 import ../rules/company { Company, Plan }
 import ../rules/link
@@ -57,6 +57,8 @@ test "redrawing sales at the end moves the headline, and a year without sales ha
   expect tab.count(css("#stage .headline .dot")) == 6
   expect tab.texts(css("#stage dd")) == ["0", "0", "none"]
   expect tab.has_text(css("#step-verdict .range"), "there was no headline at all")
+  expect verdict_shown(tab) == for_other_sales
+  tab.click("It stays at 8%")
   expect verdict_shown(tab).starts_with("The months that you predicted had no sales")
 }
 
@@ -120,6 +122,18 @@ test "sales that are redrawn as they were get their score back, and a blank pred
   tab.click("Rub it out")
   expect verdict_shown(tab) == "You didn't make a prediction, which is one way to be safe."
   expect tab.count(bring_back) == 0
+}
+
+test "a prediction that the earlier page saved is still drawn, but isn't scored until it's drawn on" {
+  tab = open_blank_tab()
+  tab.store(:session, "prediction", "[8,8,null,null,null,null,null,null,null,null,null,null]")
+  tab.visit("/")
+  expect verdict_shown(tab).starts_with("Your prediction was saved without its sales.")
+  scroll_to_step(tab, "guess")
+  expect tab.count(css(".prediction .dot")) == 2 and tab.count(bring_back) == 0
+  tab.press_in("Your prediction of the headline rate", "up")
+  tab.reload()
+  expect verdict_shown(tab).starts_with("Over 2 months")
 }
 
 type Move =
