@@ -1,6 +1,6 @@
 // A reader who has no mouse.
-import test_tabs { BrowserTab, css, open_blank_tab, wait }
-import ./helpers { sales_shown }
+import test_tabs { BoundingBox, BrowserTab, css, open_blank_tab, wait }
+import ./helpers { sales_shown, scroll_to_step }
 
 with test_tabs
 
@@ -47,4 +47,82 @@ test "Tab and Enter lead to the sales, the prediction, the sales again and then 
   expect tab.texts(css(".step.current .kicker")) == ["Try another year"]
   expect focused(tab) == sales_chart
   go_on_to(tab, "Date of the books")
+}
+
+fn is_in_window(box: BoundingBox, height: Int) -> Bool {
+  box.y >= -1.0 and box.y + box.height <= F64(height) + 1.0
+}
+
+// What has the focus can be seen, and isn't under something that's pinned to the top of the window.
+fn expect_focus_in_view(tab: BrowserTab, height: Int) {
+  wait(2s)
+  box = tab.bounding_box(css(":focus"))
+  expect is_in_window(box, height)
+  for (scrolled, pinned) in [(".cards", "#stage"), (".triangle", "#ledger .controls")] {
+    if tab.count(css("{scrolled} :focus")) > 0 {
+      expect not box.overlaps(tab.bounding_box(css(pinned)))
+    }
+  }
+}
+
+test "in a window of any shape, Tab and Shift+Tab keep to the page's order, with each stop in view" {
+  set_time_limit(240s)
+  (width, height) = each((320, 460), (390, 800), (844, 390), (1280, 800))
+  tab = open_in_window(width, height)
+
+  // This brings out every button that the cards have.
+  tab.press_in("It stays at 8%", "enter")
+  tab.press_in(css("#step-sales button", text: "Level off"), "enter")
+  tab.focus("Scroll to begin ↓")
+  var stops = [focused(tab)].map(name => name), cards_drawn_from = List<Text>()
+  while stops.last() != "Copy a link to these sales" {
+    expect stops.size < 100
+    go_onward(tab)
+    expect_focus_in_view(tab, height)
+    if tab.count(css(".pad:focus")) == 0 {
+      stops.push(focused(tab))
+      continue
+    }
+
+    cards_drawn_from.append(tab.texts(css(".step.current .kicker")))
+    expect tab.texts(css("#stage .keys")).join("").contains("arrow keys")
+    expect is_in_window(tab.bounding_box(css("#stage .keys")), height)
+    tab.press("right")
+    expect (tab.attribute(css(":focus"), "aria-valuetext") else "").starts_with("February")
+    tab.press("shift+tab")
+    expect focused(tab) == stops.last()
+    expect_focus_in_view(tab, height)
+    tab.press("enter")
+    tab.press("tab")
+    expect_focus_in_view(tab, height)
+    stops.push(focused(tab))
+  }
+
+  expect cards_drawn_from == ["Your turn", "Your turn again", "Try another year"]
+  for earlier in reverse stops[..stops.size - 1] {
+    tab.press("shift+tab")
+    expect focused(tab) == earlier
+    expect_focus_in_view(tab, height)
+  }
+}
+
+test "Tab goes on from the card being read, when a chart has been clicked or scrolled away from" {
+  set_time_limit(120s)
+  (chart_at, reading, next_stop) = each(
+    ("sales", "sales", "#step-guess"),
+    ("sales", "guess", "#step-guess"),
+    ("guess", "play", "#step-play"),
+    ("guess", "sales", "#step-sales"),
+    ("guess", "10", "#step-play"),
+    ("play", "verdict", "#step-play"),
+    ("play", "play", "#ledger"),
+  )
+  tab = open_in_window(1280, 800)
+  scroll_to_step(tab, chart_at)
+  tab.click(css("#stage .pad"))
+  scroll_to_step(tab, reading)
+  wait(2s)
+  expect tab.count(css("#step-{reading}.current")) == 1
+  tab.press("tab")
+  expect tab.count(css("{next_stop} :focus")) == 1
 }
