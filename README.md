@@ -16,7 +16,6 @@ It's written in Stet, and has no server. Stet's pages are experimental, and this
 - **Should the alarm go by the rate as it's shown?** It goes by the exact rate, so 18.02% rings, and is labeled 18.0%. Spoil May on the opening sales to see one.
 - **Should "It stays at 8%" and "Rub it out" have an undo?** Each replaces a drawn prediction for good.
 - **Should a reload or a link keep the bad month?** Neither does.
-- **Should the Tab key lead straight to the charts that you draw on?** A chart takes keys only while its card is being read, and comes before the cards. So you reach the sales by Shift+Tab, and the prediction from there by Space and then Tab.
 - **Should the page warn that a tiny month's forecast is rough?** A month of 50 sales can be forecast at 10%, and end at 14%.
 
 ## The rules that it keeps
@@ -44,6 +43,7 @@ They cover site/src/rules/, and say nothing of what a view draws, or of which da
 - how the forecast uses those counts, and that each of the race's three measures is given its own formula. These are compared with the same model, which is in rules/model.tests.
 - the forecast's accuracy, and the nights on which mattresses come back
 - that drawing a prediction keeps it with the sales then showing, and the arithmetic of its score. Both are compared with a plain model, through random strokes, shapes, Back and reloads.
+- that Tab and Enter reach each chart that you draw on, and that every stop of Tab and Shift+Tab is in view, in windows of four shapes
 - drawing, scrolling, the story's sentences, links, Back and reloading, and fitting a phone either way up
 
 The views' indexes and ranges are checked as the page runs.
@@ -57,6 +57,7 @@ The brief leaves these open.
 - A month with no sales has no rate, and isn't marked incomplete, since it has no trials.
 - A forecast compares an incomplete month's returns with what the finished months had after as many nights, and supposes that it keeps that pace. The pace is judged as if five more returns had come right on time, so that a handful counts for less. There's no forecast until some month has finished.
 - A measure *notices* the bad month when it goes over 18% and wouldn't have without it. The bad month is only in the last chapter, so the story above it stays true.
+- Each card that asks for a drawing ends with a button that hands its chart the arrow keys. Tab goes on from that button, and Shift+Tab returns to it. The months' cards have nothing to press, so they're read by scrolling, as with Space, and Tab passes over them. If a chart is scrolled away while it has the keys, Tab goes on from the card being read.
 - A prediction belongs to the twelve sales that were showing when it was last drawn on, and drawing on any month moves all of it. While other sales show, it has no score, and its line is drawn only beside its own card. That card and the verdict offer to bring its sales back, which Back undoes.
 - A prediction that an earlier version of the page saved has no sales. It's treated in the same way until it's drawn on, but has none to bring back.
 - The prediction, its sales and "My sketch" last as long as the tab does, even through a reload, and aren't part of a link. "My sketch" is the latest sales that weren't one of the shapes.

@@ -49,8 +49,10 @@ test "Tab and Enter lead to the sales, the prediction, the sales again and then 
   go_on_to(tab, "Date of the books")
 }
 
+// The forecast table can be taller than the window, and then it has to fill it.
 fn is_in_window(box: BoundingBox, height: Int) -> Bool {
-  box.y >= -1.0 and box.y + box.height <= F64(height) + 1.0
+  showing = min(box.y + box.height, F64(height)) - max(box.y, 0.0)
+  showing >= min(box.height, F64(height)) - 1.0
 }
 
 // What has the focus can be seen, and isn't under something that's pinned to the top of the window.

@@ -88,7 +88,7 @@ test "a saved prediction or sketch that's the wrong length is ignored" {
   tab = open_blank_tab()
   for key in ["prediction", "sketch"] { tab.store(:session, key, "[50]") }
   tab.visit("/")
-  expect tab.is_disabled("Rub it out") and tab.count(css("#step-sales button")) == 4
+  expect tab.is_disabled("Rub it out") and tab.count(css("#step-sales .shapes button")) == 4
 }
 
 type Move = stroke | shape | back | forward | reload

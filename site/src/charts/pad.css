@@ -20,3 +20,18 @@
   background: var(--sheet); font-size: 0.85rem; font-weight: 700; pointer-events: none;
 }
 .pad:is(:hover, :active, :focus-visible) ~ .hint { opacity: 0 }
+
+/* This lies over 2026, where there's nothing to draw. */
+.keys {
+  display: none; position: absolute; top: 0; left: 0; padding: 0.25em 0.6em;
+  border: 1.5px solid; border-radius: 6px; background: var(--sheet); font-size: 0.85rem; line-height: 1.25; white-space: nowrap; pointer-events: none;
+}
+.pad:focus-visible ~ .keys { display: grid }
+
+@media (max-width: 56rem), (max-height: 34rem) {
+  .keys { padding: 0.1em 0.25em; font-size: 0.66rem; line-height: 1.15 }
+}
+
+@media (width < 24rem), (max-height: 34rem) and (max-width: 44rem) {
+  .keys { left: -2.6rem }
+}

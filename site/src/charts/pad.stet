@@ -1,4 +1,5 @@
-// A surface over the months of 2027, to draw on with a pointer or the arrow keys.
+// A surface over the months of 2027, to draw on with a pointer or the arrow keys. It isn't a stop for
+// Tab, so whoever draws it also has to offer a way to focus it.
 import ../rules/calendar { FutureMonth, first_future_month, last_month }
 import ../rules/stroke { Mark, Scale }
 import ./plot
@@ -74,7 +75,7 @@ pub view Pad(
       class="pad"
       viewBox="0 0 12 100"
       preserveAspectRatio="none"
-      tabindex="0"
+      tabindex="-1"
       role="slider"
       aria-label={label}
       aria-description="Left and right choose a month. Up and down change it."
@@ -98,6 +99,9 @@ pub view Pad(
     >
       {if @value is none { calendar.short_name(@month) } else { @reading }}
     </b>
+    <span class="keys" aria-hidden="true">
+      <b>"Use the arrow keys"</b><span>"← → pick a month"</span><span>"↑ ↓ change it"</span>
+    </span>
     if not hint.is_empty() { <span class="hint" aria-hidden="true">{hint}</span> }
   </div>
 }

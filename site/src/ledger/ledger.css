@@ -3,6 +3,9 @@
   padding: 0.6rem 0.5rem; border-bottom: 1px solid var(--rule); background: var(--paper);
 }
 
+/* Shift+Tab mustn't stop on a month that's under the controls. */
+:root:has(.triangle-sheet :global(button:focus-visible)) { scroll-padding-top: 8rem }
+
 .spread { display: grid; grid-template-columns: minmax(0, 1fr) 19rem; gap: 1rem }
 .triangle-sheet { padding: 0.7rem 1rem }
 .readings { display: grid; grid-auto-rows: 1fr; gap: 1rem }

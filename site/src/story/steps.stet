@@ -1,4 +1,5 @@
 // The story's steps, and which of them the reader has scrolled to.
+import browser
 import page
 import ../rules/calendar { FutureMonth, Month }
 
@@ -33,6 +34,11 @@ pub var current = Step.past
 fn step_in_view() -> Step {
   line = page.rect("#reading-line")?.y else return :past
   steps.last_where(step => page.rect("#{step.id()}") is some(box) and box.y <= line) else :past
+}
+
+pub fn jump_to(step: Step) {
+  document.element("#{step.id()}").scroll_into_view(block: :start, behavior: :instant)
+  @current = step
 }
 
 task follow_scrolling {

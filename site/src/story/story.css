@@ -11,7 +11,7 @@
 
 .step { min-height: 46svh; padding-bottom: 3rem; scroll-margin-top: 16svh; opacity: 0.3; transition: opacity 250ms }
 .step.tall { min-height: 84svh }
-.step.current, .step:focus-within { opacity: 1 }
+.step.current, .step:has(:global(button:focus), .words:focus-visible) { opacity: 1 }
 
 .words { display: grid; gap: 0.9rem; font-size: 1.05rem; line-height: 1.55 }
 .words > * { margin: 0 }
@@ -47,9 +47,14 @@ blockquote small { display: block; font-size: 0.72rem; color: var(--soft-ink) }
 
 /* On any other narrow screen the stage is on top, and the cards slide under it. */
 @media (max-width: 56rem) and (height > 34rem), (width < 34rem) {
-  .story { --line: 80svh; --stage: clamp(56svh, 19rem, 68svh); display: block; padding: 0 }
+  :root { --stage: clamp(56svh, 19rem, 68svh) }
+  .story { --line: 80svh; display: block; padding: 0 }
   .pinned { z-index: 2; height: var(--stage); padding: 0 }
   .cards { max-width: 36rem; margin: 0 auto; padding: 1rem 1.1rem 0 }
   .step { min-height: 40svh; scroll-margin-top: calc(var(--stage) + 2svh) }
   .step.tall { min-height: 60svh }
+
+  /* Tab mustn't stop on a button that's under the stage. */
+  :root:has(.cards :global(button:focus-visible)) { scroll-padding-top: calc(var(--stage) + 2svh) }
+  .cards:has(:global(button:focus-visible)) .step { scroll-margin-top: 0 }
 }

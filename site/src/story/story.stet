@@ -5,6 +5,7 @@ import ../rules/guess
 import ../rules/quality { usual_percent }
 import ../sales_controls { Shapes }
 import ../sketch
+import ./focus
 import ./narration { Remark, says }
 import ./stage { Stage, celebrated_percent }
 import ./verdict
@@ -13,7 +14,9 @@ import ./steps { Step }
 pub view Story() {
   <section class="story" aria-label="A year at the mattress company">
     <div id="reading-line"></div>
-    <div class="pinned"><Stage step={steps.current}/></div>
+    <div class="pinned" role="group" aria-label="Charts" tabindex="-1" on.keydown={focus.leave_stage(event)}>
+      <Stage step={steps.current}/>
+    </div>
     <div class="cards">
       <PastCard/>
       <SalesCard/>
@@ -27,8 +30,17 @@ pub view Story() {
 
 view Card(step: Step, children: view(), ...article) {
   <article id={step.id()} class="step" class.current={steps.current == step} ...>
-    <div class="words">children()</div>
+    <div class="words" tabindex="-1">children()</div>
   </article>
+}
+
+// Tab goes on from this button when it leaves the chart, so it comes after the card's others.
+view ToChart(step: Step, subject: Str) {
+  <div>
+    <button class="to-chart small" on.click={focus.give_to_chart(step)}>
+      "Draw {subject} with the arrow keys"
+    </button>
+  </div>
 }
 
 view Message(remark: Remark) {
@@ -67,6 +79,7 @@ view SalesCard() {
       ", or start from one of these. Nothing grows by 40% a month for long."
     </p>
     <Shapes/>
+    <ToChart step={:sales} subject="sales"/>
   </Card>
 }
 
@@ -94,6 +107,7 @@ view GuessCard() {
       <p class="guess-ink">{verdict.on_stale(sketch.prediction)}</p>
       <BringSalesBack/>
     }
+    <ToChart step={:guess} subject="a prediction"/>
     <p class="muted">"Then keep scrolling, and the mattresses will start to come home."</p>
   </Card>
 }
@@ -139,5 +153,6 @@ view PlayCard() {
       " follow. Climbing hides returns, a slump magnifies them, and a long flat stretch tells the truth."
     </p>
     <Shapes/>
+    <ToChart step={:play} subject="new sales"/>
   </Card>
 }
