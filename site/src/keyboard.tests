@@ -1,5 +1,5 @@
 // A reader who has no mouse.
-import test_tabs { BoundingBox, BrowserTab, css, open_blank_tab, wait }
+import test_tabs { BoundingBox, BrowserTab, css, open_blank_tab, open_tab, wait }
 import ./helpers { sales_shown, scroll_to_step }
 
 with test_tabs
@@ -127,4 +127,33 @@ test "Tab goes on from the card being read, when a chart has been clicked or scr
   expect tab.count(css("#step-{reading}.current")) == 1
   tab.press("tab")
   expect tab.count(css("{next_stop} :focus")) == 1
+}
+
+test "the focus stays on Replay and Pause as one turns into the other" {
+  tab = open_tab("/")
+  tab.press_in("Replay", "enter")
+  expect tab.is_focused("Pause")
+  wait(800ms)
+  tab.press("enter")
+  wait(3s)
+  expect tab.is_focused("Replay")
+  expect tab.attribute("Date of the race", "aria-valuetext") == "January 31, 2027"
+  tab.press("enter")
+  wait(10s)
+  expect tab.is_focused("Replay")
+  expect tab.attribute("Date of the race", "aria-valuetext") == "December 31, 2027"
+}
+
+test "the focus stays in the card of a button that's disabled or removed by being pressed" {
+  (card, label) = each(
+    ("#step-guess", "Rub it out"),
+    ("#step-guess", "Bring those sales back"),
+    ("#step-verdict", "Bring those sales back"),
+  )
+  tab = open_tab("/")
+  tab.click("It stays at 8%")
+  tab.click(css("#step-sales button", text: "Level off"))
+  tab.press_in(css("{card} button", text: label), "enter")
+  wait(1s)
+  expect tab.count(css("{card} :focus:not(:disabled)")) == 1
 }
