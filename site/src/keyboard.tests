@@ -157,3 +157,51 @@ test "the focus stays in the card of a button that's disabled or removed by bein
   wait(1s)
   expect tab.count(css("{card} :focus:not(:disabled)")) == 1
 }
+
+// Leaves a prediction for other sales, so that every card has all of its buttons. It moves neither
+// the focus nor the page.
+fn bring_out_every_button(tab: BrowserTab) {
+  for label in ["Boom, then cool", "It stays at 8%", "Level off"] {
+    tab.fire_event(css("#step-sales button, #step-guess button", text: label), "click")
+  }
+}
+
+test "Enter on any button leaves the focus on it or in its card, and the page doesn't jump" {
+  set_time_limit(240s)
+  (width, height) = each((320, 460), (390, 800), (1280, 800))
+  tab = open_in_window(width, height)
+  var pressed = Set<Text>()
+  for _ in 0..100 {
+    if pressed.has("Copy a link to these sales") { break }
+    if not pressed.has("Draw new sales with the arrow keys") { bring_out_every_button(tab) }
+    tab.press("tab")
+    wait(2s)
+    if tab.count(css("button:focus")) == 0 { continue }
+    name = focused(tab)
+    pressed.add(name)
+    if name.ends_with("with the arrow keys") { continue }
+
+    is_in_card = tab.count(css(".step :focus")) > 0
+    card = if is_in_card { tab.attribute(css(".step:has(:focus)"), "id") } else { none }
+    place = css(if card is some(id) { "#{id}" } else { ":focus" })
+    before = tab.bounding_box(place)
+    tab.press("enter")
+    wait(2s)
+    expect tab.count(css(":focus:not(:disabled)")) == 1
+    expect tab.bounding_box(place).y.is_near(before.y, 1.5)
+    if card is some(id) {
+      expect tab.count(css("#{id} :focus")) == 1
+      bring_out_every_button(tab)
+      tab.focus(css("#{id} button", text: name))
+    } else {
+      expect focused(tab) == name
+        or (name is "Replay" | "Pause" and focused(tab) is "Replay" | "Pause")
+    }
+  }
+
+  for name in ["Rub it out", "Bring those sales back", "Spoil May", "Copy a link to these sales"] {
+    expect pressed.has(name)
+  }
+
+  expect pressed.has("Replay") or pressed.has("Pause")
+}
