@@ -44,6 +44,7 @@ They cover site/src/rules/, and say nothing of what a view draws, or of which da
 - the forecast's accuracy, and the nights on which mattresses come back
 - that drawing a prediction keeps it with the sales then showing, and the arithmetic of its score. Both are compared with a plain model, through random strokes, shapes, Back and reloads.
 - that Tab and Enter reach each chart that you draw on, and that every stop of Tab and Shift+Tab is in view, in windows of four shapes
+- that Enter on any other button leaves the focus on it or in its card, and doesn't move the page
 - drawing, scrolling, the story's sentences, links, Back and reloading, and fitting a phone either way up
 
 The views' indexes and ranges are checked as the page runs.

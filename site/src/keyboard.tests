@@ -158,8 +158,8 @@ test "the focus stays in the card of a button that's disabled or removed by bein
   expect tab.count(css("{card} :focus:not(:disabled)")) == 1
 }
 
-// Leaves a prediction for other sales, so that every card has all of its buttons. It moves neither
-// the focus nor the page.
+// Leaves a prediction for other sales, so that every card has all of its buttons, without
+// scrolling.
 fn bring_out_every_button(tab: BrowserTab) {
   for label in ["Boom, then cool", "It stays at 8%", "Level off"] {
     tab.fire_event(css("#step-sales button, #step-guess button", text: label), "click")
@@ -170,10 +170,10 @@ test "Enter on any button leaves the focus on it or in its card, and the page do
   set_time_limit(240s)
   (width, height) = each((320, 460), (390, 800), (1280, 800))
   tab = open_in_window(width, height)
+  bring_out_every_button(tab)
   var pressed = Set<Text>()
   for _ in 0..100 {
     if pressed.has("Copy a link to these sales") { break }
-    if not pressed.has("Draw new sales with the arrow keys") { bring_out_every_button(tab) }
     tab.press("tab")
     wait(2s)
     if tab.count(css("button:focus")) == 0 { continue }

@@ -1,5 +1,5 @@
-// A surface over the months of 2027, to draw on with a pointer or the arrow keys. It isn't a stop for
-// Tab, so whoever draws it also has to offer a way to focus it.
+// A surface over the months of 2027, to draw on with a pointer or the arrow keys. It isn't a stop
+// for Tab, so whoever draws it also has to offer a way to focus it.
 import ../rules/calendar { FutureMonth, first_future_month, last_month }
 import ../rules/stroke { Mark, Scale }
 import ./plot

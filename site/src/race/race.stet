@@ -123,11 +123,12 @@ view Track() {
         earliest={calendar.last_past_month}
         on.choose={batch.view_date(value)}
       />
-      if batch.replay.running {
-        <button on.click={batch.view_date(batch.viewed)}>"Pause"</button>
-      } else {
-        <button on.click={batch.replay()}>"Replay"</button>
-      }
+      // This is one button, so that it keeps the focus.
+      <button
+        on.click={if batch.replay.running { batch.view_date(batch.viewed) } else { batch.replay() }}
+      >
+        if batch.replay.running { "Pause" } else { "Replay" }
+      </button>
     </header>
     <figure>
       <figcaption>

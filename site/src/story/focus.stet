@@ -1,10 +1,26 @@
-// The stage comes before all of the cards, so Tab can't find its charts in the story's order. These
-// carry the focus from a card to its chart and back.
+// Keeps the keyboard's place in the story. The stage comes before all of the cards, so Tab can't
+// find its charts in the story's order, and the focus has to be carried from a card to its chart
+// and back.
 import browser
 import ./steps { Step }
 
 // Gives the focus to a card, and leaves the page where it is.
-pub fn give_to_card(step: Step) { document.element("#{step.id()} .words").focus(prevent_scroll: true) }
+fn give_to_card(step: Step) {
+  document.element("#{step.id()} .words").focus(prevent_scroll: true)
+}
+
+// For a button that's about to go. The browser can't always hold the page still by itself, when the
+// cards' words change along with the sales.
+pub action keep_place(step: Step) {
+  restart if running
+
+  give_to_card(step)
+  card = document.element("#{step.id()}")
+  before = card.get_bounding_client_rect().y
+  await next_draw()
+  moved = card.get_bounding_client_rect().y - before
+  if moved.abs() >= 1.0 { window.scroll_by(top: moved, behavior: :instant) }
+}
 
 // It scrolls at once, since a chart takes keys only while its card is being read.
 pub action give_to_chart(step: Step) {

@@ -14,7 +14,13 @@ import ./steps { Step }
 pub view Story() {
   <section class="story" aria-label="A year at the mattress company">
     <div id="reading-line"></div>
-    <div class="pinned" role="group" aria-label="Charts" tabindex="-1" on.keydown={focus.leave_stage(event)}>
+    <div
+      class="pinned"
+      role="group"
+      aria-label="Charts"
+      tabindex="-1"
+      on.keydown={focus.leave_stage(event)}
+    >
       <Stage step={steps.current}/>
     </div>
     <div class="cards">
@@ -98,23 +104,35 @@ view GuessCard() {
       <button
         class="ghost"
         disabled={sketch.prediction.guess == guess.blank}
-        on.click={sketch.predict(guess.blank)}
+        on.click={
+          focus.keep_place(:guess)
+          sketch.predict(guess.blank)
+        }
       >
         "Rub it out"
       </button>
     </div>
     if sketch.is_prediction_stale {
       <p class="guess-ink">{verdict.on_stale(sketch.prediction)}</p>
-      <BringSalesBack/>
+      <BringSalesBack step={:guess}/>
     }
     <ToChart step={:guess} subject="a prediction"/>
     <p class="muted">"Then keep scrolling, and the mattresses will start to come home."</p>
   </Card>
 }
 
-view BringSalesBack() {
+view BringSalesBack(step: Step) {
   if sketch.prediction.sales is some(own) {
-    <div><button on.click={sketch.use_plan(own)}>"Bring those sales back"</button></div>
+    <div>
+      <button
+        on.click={
+          focus.keep_place(step)
+          sketch.use_plan(own)
+        }
+      >
+        "Bring those sales back"
+      </button>
+    </div>
   }
 }
 
@@ -139,7 +157,7 @@ view VerdictCard() {
       {verdict.headline_range(sketch.headlines)}
     </p>
     <p class="score">{verdict.on_guess(sketch.prediction, sketch.plan)}</p>
-    if sketch.is_prediction_stale { <BringSalesBack/> }
+    if sketch.is_prediction_stale { <BringSalesBack step={:verdict}/> }
   </Card>
 }
 
