@@ -272,3 +272,22 @@ test "the alarm is drawn at 18%, on the scale that the readings use" {
   height_of_alarm = floor - bottom_of(tab.bounding_box(css("#lane-finished .alarm")))
   expect (height_of_alarm / height_of_35 * 35.0).is_near(18.0, 0.5)
 }
+
+test "a headline of 740 in 4,100 rings, and is written as just over 18%" {
+  tab = open_tab("/")
+  tab.click("Spoil May")
+  tab.type("Date of the race", "11")
+  expect tab.texts(css("#lane-headline figcaption b")) == ["The headline: just over 18%"]
+  expect tab.texts(css("#lane-headline .dot span")) == ["just over 18%"]
+  expect outcomes(tab)[0] == "Noticed in June, 1 month later"
+}
+
+test "a headline of 756 in 4,200 is exactly 18%, and doesn't ring" {
+  tab = open_tab("/")
+  tab.click("Spoil April")
+  tab.type("Share of the bad month that comes back", "39")
+  tab.type("Date of the race", "10")
+  expect tab.texts(css("#lane-headline figcaption b")) == ["The headline: 18.0%"]
+  expect tab.texts(css("#lane-headline .dot span")) == ["18.0%"]
+  expect outcomes(tab)[0] == "Nothing yet"
+}
