@@ -5,7 +5,8 @@ import ../helpers {
 }
 import ../rules/company { BadMonth, Company }
 import ../rules/model { Model }
-import ../rules/quality { Quality }
+import ../rules/quality { Fault, Quality }
+import ../rules/shapes { Shape }
 
 with test_tabs
 
@@ -290,4 +291,43 @@ test "a headline of 756 in 4,200 is exactly 18%, and doesn't ring" {
   expect tab.texts(css("#lane-headline figcaption b")) == ["The headline: 18.0%"]
   expect tab.texts(css("#lane-headline .dot span")) == ["18.0%"]
   expect outcomes(tab)[0] == "Nothing yet"
+}
+
+test "a reading just over the alarm is written so in its caption, label, tooltip and spoken name" {
+  set_time_limit(120s)
+  (shape, month, fault, percent, lane, viewed) = each(
+    (Shape.level_off, 16, Fault.hard_foam, 30, 0, 17),
+    (Shape.keep_climbing, 13, Fault.hard_foam, 37, 0, 16),
+    (Shape.cool_off, 6, Fault.weak_springs, 26, 2, 10),
+    (Shape.level_off, 14, Fault.weak_springs, 21, 2, 16),
+  )
+  whole = Company(shape.plan(), BadMonth { month, quality: Quality { percent, fault } })
+  expect Model(whole, viewed).readings()[lane] == "just over 18%"
+
+  tab = open_with_sales(shape.plan())
+  tab.click("Spoil {calendar.name(month)}")
+  tab.click(describe(fault).0)
+  tab.type("Share of the bad month that comes back", "{percent}")
+  tab.type("Date of the race", "{viewed}")
+  figure = "#lane-{["headline", "finished", "forecast"][lane]}"
+  expect tab.texts(css("{figure} figcaption b"))[0].ends_with(": just over 18%")
+  expect tab.texts(css("{figure} .dot span")) == ["just over 18%"]
+  for attribute in ["aria-label", "data-tip"] {
+    expect tab.attribute(css("{figure} .dot:has(span)"), attribute)
+      == "{model.name_of(viewed)}: just over 18%"
+  }
+
+  // The longer words have to fit on a small phone.
+  tab.resize(320, 568)
+  (label, sheet) = (tab.bounding_box(css("{figure} .dot span")), tab.bounding_box(css(".track")))
+  expect label.x + label.width <= sheet.x + sheet.width
+}
+
+test "a false alarm is written as just over 18% too, but the story still says 18.0%" {
+  tab = open_with_sales([2200, 2900, 3600, 4100, 4200, 4100, 3400, 2600, 2600, 1900, 1900, 1900])
+  tab.type("Date of the race", "14")
+  expect tab.texts(css("#lane-headline .dot span")) == ["just over 18%"]
+  expect tab.texts(css("#step-14 h3")) == ["18.0%"]
+  scroll_to_step(tab, "14")
+  expect tab.texts(css("#stage .headline .dot span")) == ["18.0%"]
 }

@@ -116,6 +116,14 @@ pub type Alarm = silent | false_alarm | true_alarm
 
 fn rings(reading: Rate?) -> Bool { reading is some(rate) and rate.is_above(alarm_percent) }
 
+// How the race writes a reading.
+pub fn written(reading: Rate) -> Text {
+  // No reading that rings looks as if it shouldn't have.
+  claim if is_over_18_percent(reading) { result != "18.0%" }
+
+  reading.label()
+}
+
 // One measure's readings, with the bad month and as they would have been without it.
 pub data Trace { measure: Measure, actual: Readings, without: Readings }
 

@@ -104,12 +104,29 @@ pub fn percent(returns: Int, sales: Int) -> Text? {
   "{(tenths / 10).with_commas()}.{tenths % 10}%"
 }
 
+// The race has words for a rate that's over 18%, but under 18.05%.
+fn race_percent(returns: Int, sales: Int) -> Text? {
+  if 1800 * sales < returns * 10000 < 1805 * sales {
+    "just over 18%"
+  } else {
+    percent(returns, sales)
+  }
+}
+
 // What the headline, the finished trials and the forecast say on this date.
 pub fn Model.readings(self) -> List<Text?> {
   worst = @estimates().max_by(it => F64(it.returned + it.to_come.rounded()) / F64(it.sold))
   [
-    percent(@column_total(@viewed), @sold[@viewed]),
-    if @finished().last() is some(month) { percent(@row_total(month), @sold[month]) } else { none },
-    if worst is some(it) { percent(it.returned + it.to_come.rounded(), it.sold) } else { none },
+    race_percent(@column_total(@viewed), @sold[@viewed]),
+    if @finished().last() is some(month) {
+      race_percent(@row_total(month), @sold[month])
+    } else {
+      none
+    },
+    if worst is some(it) {
+      race_percent(it.returned + it.to_come.rounded(), it.sold)
+    } else {
+      none
+    },
   ]
 }
