@@ -13,7 +13,6 @@ It's written in Stet, and has no server. Stet's pages are experimental, and this
 
 ## Questions for the owner
 
-- **Should the alarm go by the rate as it's shown?** It goes by the exact rate, so 18.02% rings, and is labeled 18.0%. Spoil May on the opening sales to see one.
 - **Should "It stays at 8%" and "Rub it out" have an undo?** Each replaces a drawn prediction for good.
 - **Should a reload or a link keep the bad month?** Neither does.
 - **Should the page warn that a tiny month's forecast is rough?** A month of 50 sales can be forecast at 10%, and end at 14%.
@@ -29,6 +28,7 @@ These are proved for every sketch, bad month and date.
 - **Each incomplete month has a forecast,** as soon as any month has finished. It starts from that month's returns so far, and never expects fewer, or more than were sold. The counts of returns by night, which are there for it to learn from, cover all the finished months and no others.
 - **Each reading in the race comes from its own month's books,** so nothing that happens later can change it. No incomplete month has a worse forecast than the one that's reported.
 - **A measure wins when it has noticed by the date being viewed, and no other noticed earlier.** None notices a bad month before it's sold, or weak springs until some have been slept on for over sixty nights.
+- **No reading that rings is written as "18.0%".** One that would be is written as "just over 18%", and every other as its usual figure. That the lanes use these words is only tested.
 - **Every sound month's true rate is 14%,** to the nearest mattress, however sales go. The bad month's is the share that the reader chose, and it changes no other month's returns.
 - **A bad month only adds returns.** Whoever would have sent a sound mattress back still does, on the same day.
 - **A prediction is only ever scored against the sales that it's kept with,** and has no score while any others show. The miss that's quoted is one of its own months, on those sales. A blank prediction has no sales.
@@ -57,6 +57,7 @@ The brief leaves these open.
 - Nothing is random. Sales are spread evenly over a month, and returns follow one invented pattern, with a rush as the trial ends. Real figures would be noisier, and the page says so.
 - A month with no sales has no rate, and isn't marked incomplete, since it has no trials.
 - A forecast compares an incomplete month's returns with what the finished months had after as many nights, and supposes that it keeps that pace. The pace is judged as if five more returns had come right on time, so that a handful counts for less. There's no forecast until some month has finished.
+- The alarm goes by the exact rate, so 18.02% rings and exactly 18% doesn't. Only the race says "just over 18%". The other chapters round it to 18.0%.
 - A measure *notices* the bad month when it goes over 18% and wouldn't have without it. The bad month is only in the last chapter, so the story above it stays true.
 - Each card that asks for a drawing ends with a button that hands its chart the arrow keys. Tab goes on from that button, and Shift+Tab returns to it. The months' cards have nothing to press, so they're read by scrolling, as with Space, and Tab passes over them. If a chart is scrolled away while it has the keys, Tab goes on from the card being read.
 - A prediction belongs to the twelve sales that were showing when it was last drawn on, and drawing on any month moves all of it. While other sales show, it has no score, and its line is drawn only beside its own card. That card and the verdict offer to bring its sales back, which Back undoes.

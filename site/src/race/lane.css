@@ -30,4 +30,7 @@ small { color: var(--soft-ink); font-size: 0.75rem }
 /* On a phone the outcome takes two lines, which leaves the reading room for one. */
 @media (max-width: 30rem) {
   .outcome { flex: none; max-width: 8.2rem; text-align: center; white-space: normal }
+
+  /* So does "just over 18%", which would run off the chart in November. */
+  .lane :global(.dot span) { width: max-content; max-width: 5.2em; line-height: 1.1; text-align: center; white-space: normal }
 }

@@ -295,11 +295,12 @@ test "a headline of 756 in 4,200 is exactly 18%, and doesn't ring" {
 
 test "a reading just over the alarm is written so in its caption, label, tooltip and spoken name" {
   set_time_limit(120s)
-  (shape, month, fault, percent, lane, viewed) = each(
-    (Shape.level_off, 16, Fault.hard_foam, 30, 0, 17),
-    (Shape.keep_climbing, 13, Fault.hard_foam, 37, 0, 16),
-    (Shape.cool_off, 6, Fault.weak_springs, 26, 2, 10),
-    (Shape.level_off, 14, Fault.weak_springs, 21, 2, 16),
+  (shape, month, fault, percent, lane, viewed, labeled) = each(
+    (Shape.level_off, 16, Fault.hard_foam, 30, 0, 17, "just over 18%"),
+    (Shape.keep_climbing, 13, Fault.hard_foam, 37, 0, 16, "just over 18%"),
+    // The label stays on the earlier month in which this one noticed.
+    (Shape.cool_off, 6, Fault.weak_springs, 26, 2, 10, "20.0%"),
+    (Shape.level_off, 14, Fault.weak_springs, 21, 2, 16, "just over 18%"),
   )
   whole = Company(shape.plan(), BadMonth { month, quality: Quality { percent, fault } })
   expect Model(whole, viewed).readings()[lane] == "just over 18%"
@@ -311,9 +312,9 @@ test "a reading just over the alarm is written so in its caption, label, tooltip
   tab.type("Date of the race", "{viewed}")
   figure = "#lane-{["headline", "finished", "forecast"][lane]}"
   expect tab.texts(css("{figure} figcaption b"))[0].ends_with(": just over 18%")
-  expect tab.texts(css("{figure} .dot span")) == ["just over 18%"]
+  expect tab.texts(css("{figure} .dot span")) == [labeled]
   for attribute in ["aria-label", "data-tip"] {
-    expect tab.attribute(css("{figure} .dot:has(span)"), attribute)
+    expect tab.attribute(css("{figure} .dot:last-child"), attribute)
       == "{model.name_of(viewed)}: just over 18%"
   }
 

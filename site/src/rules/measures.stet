@@ -121,6 +121,17 @@ pub fn written(reading: Rate) -> Text {
   // No reading that rings looks as if it shouldn't have.
   claim if is_over_18_percent(reading) { result != "18.0%" }
 
+  // Only those that are under 18.05% are put in words.
+  claim if is_over_18_percent(reading) and reading.returns * 2000 < reading.sales * 361 {
+    result == "just over 18%"
+  } else {
+    result == reading.label()
+  }
+
+  if rings(reading) and reading.tenths() == alarm_percent * 10 {
+    return "just over {alarm_percent}%"
+  }
+
   reading.label()
 }
 

@@ -85,6 +85,6 @@ test "all three measures read what the plain model does, in every month" {
   whole = Company(if each(true, false) { boom } else { ragged }, bad)
   found = Measure.all.map(measure => measure.readings(whole))
   for month in 0..month_count {
-    expect found.map(readings => readings[month]?.label()) == Model(whole, month).readings()
+    expect found.map(readings => readings[month].map(written)) == Model(whole, month).readings()
   }
 }

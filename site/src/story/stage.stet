@@ -8,6 +8,7 @@ import ../rules/books { Books }
 import ../rules/calendar
 import ../rules/guess
 import ../rules/quality { usual_percent }
+import ../rules/rate { Rate }
 import ../sales_controls { SalesPad }
 import ../sketch
 import ./steps { Step }
@@ -88,6 +89,7 @@ view Rates(step: Step) {
         rates={sketch.headlines[..=@month]}
         top={top_percent}
         labeled={@month}
+        write={Rate.label}
       />
       if step == :guess {
         <Pad
