@@ -15,7 +15,6 @@ It's written in Stet, and has no server. Stet's pages are experimental, and this
 
 - **Should "It stays at 8%" and "Rub it out" have an undo?** Each replaces a drawn prediction for good.
 - **Should a reload or a link keep the bad month?** Neither does.
-- **Should the page warn that a tiny month's forecast is rough?** A month of 50 sales can be forecast at 10%, and end at 14%.
 
 ## The rules that it keeps
 
@@ -57,6 +56,7 @@ The brief leaves these open.
 - Nothing is random. Sales are spread evenly over a month, and returns follow one invented pattern, with a rush as the trial ends. Real figures would be noisier, and the page says so.
 - A month with no sales has no rate, and isn't marked incomplete, since it has no trials.
 - A forecast compares an incomplete month's returns with what the finished months had after as many nights, and supposes that it keeps that pace. The pace is judged as if five more returns had come right on time, so that a handful counts for less. There's no forecast until some month has finished.
+- The forecast table has a warning under it while it lists a month with fewer than 500 sales, since a month of 50 can be forecast at 10% and end at 14%. August 2026 is such a month.
 - The alarm goes by the exact rate, so 18.02% rings and exactly 18% doesn't. Only the race says "just over 18%". The other chapters round it to 18.0%.
 - A measure *notices* the bad month when it goes over 18% and wouldn't have without it. The bad month is only in the last chapter, so the story above it stays true.
 - Each card that asks for a drawing ends with a button that hands its chart the arrow keys. Tab goes on from that button, and Shift+Tab returns to it. The months' cards have nothing to press, so they're read by scrolling, as with Space, and Tab passes over them. If a chart is scrolled away while it has the keys, Tab goes on from the card being read.

@@ -12,6 +12,7 @@ figcaption small { display: block; color: var(--soft-ink) }
 
 #forecasts { display: grid; grid-template-columns: minmax(0, 1fr); align-items: center; padding: 0.6rem 1.1rem }
 #forecasts :global(:is(tr, th)) { --row-background: var(--sheet); background: var(--sheet) }
+.rough { margin: 0.5rem 0 0.3rem; color: var(--soft-ink); font-size: 0.85rem }
 .progress { display: flex; width: 9rem; height: 0.6rem; margin-block: 0.25rem 0.4rem; overflow: hidden; border-radius: 3px }
 .back { background: var(--returns) }
 

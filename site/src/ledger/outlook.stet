@@ -83,6 +83,8 @@ fn line_for(it: Forecast) -> Line {
   }
 }
 
+const tiny_month_sales = 500
+
 view ForecastTable(forecasts: List<Forecast>) {
   live columns = [
     data_table.column("bought", "Incomplete month", sortable: false),
@@ -106,6 +108,11 @@ view ForecastTable(forecasts: List<Forecast>) {
         }
       }
     </data_table.Table>
+    if forecasts.any(it => it.sold < tiny_month_sales) {
+      <p class="rough">
+        "A month with fewer than {tiny_month_sales} sales has few returns to go on, so its forecast is rough."
+      </p>
+    }
   </div>
 }
 

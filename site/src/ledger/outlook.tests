@@ -62,6 +62,17 @@ test "the forecast names the date on the slider as the last one that it uses" {
   }
 }
 
+const warning =
+  "A month with fewer than 500 sales has few returns to go on, so its forecast is rough."
+
+test "a month of fewer than 500 sales gets a warning under the table, and its usual forecast" {
+  january = each(50, 450, 500)
+  tab = open_with_sales([january, 2900, 3600, 4100, 4200, 4100, 3400, 2600, 2100, 1900, 1900, 1900])
+  tab.type("Date of the books", "6")
+  expect tab.texts(css("#forecasts .rough")) == if january < 500 { [warning] } else { [] }
+  if january == 50 { expect forecast_rows(tab)[3].ends_with(" 10.0%") }
+}
+
 fn expected_row(it: Estimate) -> Text {
   (usual, to_come) = (it.usual.rounded(), it.to_come.rounded())
   rate = model.percent(it.returned + to_come, it.sold) else ""
@@ -76,6 +87,7 @@ test "on every date, the forecasts and what they learn from are the plain model'
     known = Model(whole, viewed)
     estimates = known.estimates()
     expect forecast_rows(tab) == estimates.map(expected_row)
+    expect tab.is_visible(warning) == estimates.any(it => it.sold < 500)
     expect tab.texts(css("#outlook h2")).join("")
       == if estimates.is_empty() {
         "No returns are still to come"
