@@ -11,11 +11,6 @@ Scroll down. You draw next year's sales and predict the rate, by dragging or wit
 
 It's written in Stet, and has no server. Stet's pages are experimental, and this one has only been tried in Chromium.
 
-## Questions for the owner
-
-- **Should "It stays at 8%" and "Rub it out" have an undo?** Each replaces a drawn prediction for good.
-- **Should a reload or a link keep the bad month?** Neither does.
-
 ## The rules that it keeps
 
 These are proved for every sketch, bad month and date.
@@ -48,9 +43,9 @@ They cover site/src/rules/, and say nothing of what a view draws, or of which da
 
 The views' indexes and ranges are checked as the page runs.
 
-## What was decided here
+## What was decided
 
-The brief leaves these open.
+The brief leaves these open, and the owner has settled some of them.
 
 - The page covers July 2026 to December 2027, and the books are viewed at a month's end. Sales go from 0 to 5,000 a month, in steps of 50.
 - Nothing is random. Sales are spread evenly over a month, and returns follow one invented pattern, with a rush as the trial ends. Real figures would be noisier, and the page says so.
@@ -58,14 +53,15 @@ The brief leaves these open.
 - A forecast compares an incomplete month's returns with what the finished months had after as many nights, and supposes that it keeps that pace. The pace is judged as if five more returns had come right on time, so that a handful counts for less. There's no forecast until some month has finished.
 - The forecast table has a warning under it while it lists a month with fewer than 500 sales, since a month of 50 can be forecast at 10% and end at 14%. August 2026 is such a month.
 - The alarm goes by the exact rate, so 18.02% rings and exactly 18% doesn't. Only the race says "just over 18%". The other chapters round it to 18.0%.
-- A measure *notices* the bad month when it goes over 18% and wouldn't have without it. The bad month is only in the last chapter, so the story above it stays true.
+- A measure *notices* the bad month when it goes over 18% and wouldn't have without it. The bad month is only in the last chapter, so the story above it stays true. Neither a reload nor a link keeps it.
 - Each card that asks for a drawing ends with a button that hands its chart the arrow keys. Tab goes on from that button, and Shift+Tab returns to it. The months' cards have nothing to press, so they're read by scrolling, as with Space, and Tab passes over them. If a chart is scrolled away while it has the keys, Tab goes on from the card being read.
 - A prediction belongs to the twelve sales that were showing when it was last drawn on, and drawing on any month moves all of it. While other sales show, it has no score, and its line is drawn only beside its own card. That card and the verdict offer to bring its sales back, which Back undoes.
+- "It stays at 8%" and "Rub it out" have no undo.
 - A prediction that an earlier version of the page saved has no sales. It's treated in the same way until it's drawn on, but has none to bring back.
 - The prediction, its sales and "My sketch" last as long as the tab does, even through a reload, and aren't part of a link. "My sketch" is the latest sales that weren't one of the shapes.
 
 ## The code
 
-In site/src/, rules/ has the model and its claims, with no vars or views. Read cohort.stet, books.stet, triangle.stet, forecast.stet and measures.stet in that order. story/, ledger/ and race/ are the three chapters, charts/ has what they draw with, and sketch.stet holds what the reader has drawn.
+In site/src/, rules/ has the model and its claims, with no vars or views. Read cohort.stet, books.stet, triangle.stet, forecast.stet and measures.stet in that order. story/, ledger/ and race/ are the three chapters, charts/ has what they draw with, sketch.stet holds what the reader has drawn, and story/focus.stet keeps the keyboard's place.
 
 The page uses Stet's look, tooltips and toasts, and extra/data_table for the forecasts. The triangle is a plain `<table>`, since it's a heat map with totals along two edges and an outlined column, and must not be sorted or turned into cards. The tabs widget wasn't used for the shapes of sales, because they set a value and have no panels.

@@ -332,3 +332,10 @@ test "a false alarm is written as just over 18% too, but the story still says 18
   scroll_to_step(tab, "14")
   expect tab.texts(css("#stage .headline .dot span")) == ["18.0%"]
 }
+
+test "neither a reload nor a link keeps the bad month" {
+  tab = spoil_and_finish("March")
+  expect tab.address() == "/" and tab.count(css("#race .band")) == 4
+  tab.reload()
+  expect tab.count(css("#race .band")) == 0
+}
