@@ -13,7 +13,9 @@ pub view Lane(trace: Trace, bad_month: Month?, viewed: Month, is_winner: Bool) {
   <figure id="lane-{trace.measure.name}" class="lane {trace.measure.name}">
     <figcaption>
       <span>
-        <b>"{commentary.title(trace.measure)}: {trace.actual[viewed].map(measures.written) else "none"}"</b>
+        <b>
+          "{commentary.title(trace.measure)}: {trace.actual[viewed].map(measures.written) else "none"}"
+        </b>
         <small>" {commentary.method(trace.measure)}"</small>
       </span>
       <span class="outcome" class.noticed={@noticed is not none} class.winner={is_winner}>

@@ -15,6 +15,7 @@
 
 .words { display: grid; gap: 0.9rem; font-size: 1.05rem; line-height: 1.55 }
 .words > * { margin: 0 }
+.words:focus-visible { border-radius: 4px; outline: 2px solid var(--soft-ink); outline-offset: 0.5rem }
 h2 { font-size: 2rem; line-height: 1.1 }
 h3 { font-size: 3.2rem; line-height: 0.9 }
 h3.delighted { color: var(--forecast) }
