@@ -47,10 +47,17 @@ The views' indexes and ranges are checked as the page runs.
 
 The brief leaves these open, and the owner has settled some of them.
 
-- The page covers July 2026 to December 2027, and the books are viewed at a month's end. Sales go from 0 to 5,000 a month, in steps of 50.
+- Sales and the books cover July 2026 to December 2027, and the triangle's columns run on to April 2028, when the last trial ends. The books are viewed at a month's end. Sales go from 0 to 5,000 a month, in steps of 50.
 - Nothing is random. Sales are spread evenly over a month, and returns follow one invented pattern, with a rush as the trial ends. Real figures would be noisier, and the page says so.
 - A month with no sales has no rate, and isn't marked incomplete, since it has no trials.
 - A forecast compares an incomplete month's returns with what the finished months had after as many nights, and supposes that it keeps that pace. The pace is judged as if five more returns had come right on time, so that a handful counts for less. There's no forecast until some month has finished.
+- "Still to come" is split among the months after the books' date, up to the one in which the row's last trial ends. Its running total is the exact share of the usual remaining returns that are due by each month's end, rounded with halves up, and a cell is that total's rise. So a row's forecast cells are whole, never negative, and add up to its "Still to come", and their totals by row and by column agree.
+- A forecast of 0 is still a forecast: it's listed in the readings, and its month can be chosen. A row or a column without forecast cells has no total to come. The other totals, the rates and the headlines count only real returns.
+- A cell is blank once its row's trials ended in an earlier month. A month with no sales keeps its zeros for as long as a trial could have run, so the band has no gap.
+- A coming month is chosen by its column's head, which is a stop for Tab, or by one of its cells. A chosen month with neither books nor forecast cells gives way to the worst headline, until it has either again.
+- "How last month's forecast did" expects exactly what the triangle showed a month earlier. It leaves out the month's own buyers, and says so whenever it has any lines.
+- The race's books start hidden, and have their own chosen month, which they keep while they're hidden. Their button always reads "Open the books". They mark the bad month once some of it has been sold. If a column has any of its returns, the reading says how many, and doesn't call the headline too high, too low or about right, since that verdict supposes a true rate of 14%.
+- The top of the story's headline chart is the smallest multiple of 10 that holds the exact headlines so far, from 30% to 100%. A prediction is always made on a scale of 30%, and is then shown on the chart's.
 - The forecast table has a warning under it while it lists a month with fewer than 500 sales, since a month of 50 can be forecast at 10% and end at 14%. August 2026 is such a month.
 - The alarm goes by the exact rate, so 18.02% rings and exactly 18% doesn't. Only the race says "just over 18%". The other chapters round it to 18.0%.
 - A measure *notices* the bad month when it goes over 18% and wouldn't have without it. The bad month is only in the last chapter, so the story above it stays true. Neither a reload nor a link keeps it.
