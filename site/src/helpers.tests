@@ -7,6 +7,9 @@ import ./rules/model { Model }
 // It has the largest and smallest sales, months with none, and a gap that outlasts every trial.
 pub const ragged: Plan = [5000, 0, 50, 3000, 0, 0, 0, 0, 4000, 50, 0, 1500]
 
+// On September 30, June is the only incomplete month, and has nothing left to come.
+pub const only_june: Plan = [0, 0, 0, 0, 0, 50, 0, 0, 0, 0, 0, 0]
+
 // The same sales up to the end of `viewed`, and different ones in every later month.
 pub fn with_another_future(plan: Plan, viewed: Int) -> Plan {
   List.filled_by(12, i => if i + 6 <= viewed { plan[i] } else { (plan[i] + 2500) % 5000 })

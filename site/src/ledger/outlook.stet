@@ -21,7 +21,11 @@ pub view Outlook(books: Books) {
       <p>"Every trial has ended, so there's nothing left to forecast."</p>
     } else {
       <h2>
-        "About " <span class="forecast-ink">{@to_come.with_noun("return")}</span> " still to come"
+        if @to_come == 0 {
+          "No more returns are expected"
+        } else {
+          "About " <span class="forecast-ink">{@to_come.with_noun("return")}</span> " still to come"
+        }
       </h2>
       <p>
         "The finished months show how many mattresses are usually back by each night. Compare an "

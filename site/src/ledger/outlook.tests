@@ -1,6 +1,6 @@
 // The figures here were worked out by a separate model of the same company.
 import test_tabs { BrowserTab, css, open_tab }
-import ../helpers { draw, open_with_sales, ragged, scroll_to_step }
+import ../helpers { draw, only_june, open_with_sales, ragged, scroll_to_step }
 import ../rules/company { Company }
 import ../rules/model { Estimate, Model }
 
@@ -49,6 +49,13 @@ test "nothing is still to come once a company that stopped selling has seen out 
   draw(tab, css("#stage .pad"), [(8, 0.4), (11, 0.4)])
   expect tab.texts(css("#outlook h2")) == ["No returns are still to come"]
   expect tab.count(css(".triangle .incomplete")) == 0
+}
+
+test "no more returns are expected when trials are running, but the forecast is 0" {
+  tab = open_with_sales(only_june)
+  tab.type("Date of the books", "14")
+  expect tab.texts(css("#outlook h2")) == ["No more returns are expected"]
+  expect forecast_rows(tab) == ["June 2027 50 7 7 0 14.0%"]
 }
 
 test "the forecast names the date on the slider as the last one that it uses" {
