@@ -3,6 +3,7 @@ import router
 import storage
 import widgets/toasts
 import ./rules/calendar { first_future_month }
+import ./rules/chart_top
 import ./rules/cohort { max_sales }
 import ./rules/company { Company, Plan }
 import ./rules/guess { Guess, Prediction }
@@ -12,7 +13,7 @@ import ./rules/shapes { Shape }
 import ./rules/stroke { Mark, Scale }
 
 pub const sales_scale = Scale { top: max_sales, step: link.sales_step }
-pub const guess_scale = Scale { top: 30, step: 1 }
+pub const guess_scale = Scale { top: chart_top.lowest, step: 1 }
 
 // The sales are kept in the address alone, so they survive a reload and can be shared, and Back
 // undoes a change to them.

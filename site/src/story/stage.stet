@@ -6,14 +6,13 @@ import ../charts/rate_line { RateLine }
 import ../charts/sales_chart { SalesChart }
 import ../rules/books { Books }
 import ../rules/calendar
+import ../rules/chart_top
 import ../rules/guess
 import ../rules/quality { usual_percent }
 import ../rules/rate { Rate }
 import ../sales_controls { SalesPad }
 import ../sketch
 import ./steps { Step }
-
-const top_percent = sketch.guess_scale.top
 
 // The rate that the staff are celebrating.
 pub const celebrated_percent = 8
@@ -65,8 +64,17 @@ view Figures(books: Books) {
   </header>
 }
 
+// A phone has room for only four labels.
+fn ticks_up_to(top: Int) -> List<Int> {
+  gaps = if top % 3 == 0 { 3 } else { 2 }
+  List.filled_by(gaps + 1, i => top * i / gaps)
+}
+
 view Rates(step: Step) {
   live month = step.viewed()
+
+  // No headline of 2026 raises this, so at the prediction's card it's the top of the pad's scale.
+  live top = chart_top.fitting(sketch.headlines[..=@month])
   live drawn = sketch.prediction.guess
   live shows_prediction = step == :guess or (step != :play and not sketch.is_prediction_stale)
 
@@ -77,17 +85,17 @@ view Rates(step: Step) {
         <span><i class="swatch guess-ink"></i>"Your prediction"</span>
       }
     </figcaption>
-    <Plot top={top_percent} ticks={[0, 10, 20, 30]} unit="%">
+    <Plot top={@top} ticks={ticks_up_to(@top)} unit="%">
       if step is :verdict | :play {
-        <div class="truth" style.bottom="{plot.height_of(F64(usual_percent), top_percent)}%">
+        <div class="truth" style.bottom="{plot.height_of(F64(usual_percent), @top)}%">
           <b>"True rate: {usual_percent}%"</b>
         </div>
       }
-      if @shows_prediction { <Prediction/> }
+      if @shows_prediction { <Prediction top={@top}/> }
       <RateLine
         class="headline returns-ink"
         rates={sketch.headlines[..=@month]}
-        top={top_percent}
+        top={@top}
         labeled={@month}
         write={Rate.label}
       />
@@ -107,18 +115,18 @@ view Rates(step: Step) {
   </figure>
 }
 
-view Prediction() {
+view Prediction(top: Int) {
   live past: List<F64?> = List.filled(calendar.first_future_month, none)
   live percents = @past + sketch.prediction.guess.map(entry => entry.map(percent => F64(percent)))
 
   <div class="prediction guess-ink">
-    <plot.Line values={@percents} top={top_percent} is_dashed={true}/>
+    <plot.Line values={@percents} top={top} is_dashed={true}/>
     for month, entry in @percents key month {
       percent = entry else continue
       <plot.Dot
         month={month}
         value={percent}
-        top={top_percent}
+        top={top}
         role="img"
         aria-label="You predicted {percent.to_fixed(0)}% for {calendar.name(month)}"
       />

@@ -91,3 +91,42 @@ test "the stage stays in 2026 until the reader has drawn and predicted" {
     expect tab.texts(css("#stage .date")) == ["December 31, 2026"]
   }
 }
+
+const slump: company.Plan = [2200, 2900, 3600, 4100, 4200, 4100, 2500, 1500, 1000, 800, 800, 800]
+
+fn rate_ticks(tab: BrowserTab) -> Text { tab.texts(css("#stage .rates .gridline span")).join(" ") }
+
+test "the headline chart's top rises as a slump is revealed, and is 30% again for predicting" {
+  set_time_limit(120s)
+  tab = open_with_sales(slump)
+  (usual, raised) = ("0% 10% 20% 30%", "0% 20% 40%")
+  for (step, ticks) in [
+    ("guess", usual),
+    ("12", usual),
+    ("13", raised),
+    ("14", raised),
+    ("17", raised),
+    ("guess", usual),
+  ] {
+    scroll_to_step(tab, step)
+    expect rate_ticks(tab) == ticks and tab.count(css("#stage .dot.beyond")) == 0
+  }
+}
+
+test "the headlines, the prediction and the true rate are all drawn on the raised scale" {
+  tab = open_with_sales(slump)
+  tab.click("It stays at 8%")
+  scroll_to_step(tab, "verdict")
+
+  // September's 37.4% is 6.5% of the way down from 40%, and 8% is 80% of the way.
+  expect (tab.attribute(css("#stage .headline path"), "d") else "").contains("L80.56 6.50")
+  expect (tab.attribute(css("#stage .prediction path"), "d") else "").contains("L80.56 80.00")
+  expect (tab.attribute(css(".prediction .dot.last"), "style") else "").contains("bottom: 20%")
+  expect value_drawn(tab, "#stage .rates", ".truth", 40.0).is_near(14.0, 0.4)
+}
+
+test "a headline of over 100% is an arrowhead at the top of the chart" {
+  tab = open_with_sales(List.filled(11, 2000) + [50])
+  scroll_to_step(tab, "17")
+  expect rate_ticks(tab) == "0% 50% 100%" and tab.count(css("#stage .dot.beyond")) == 1
+}
