@@ -6,19 +6,21 @@ button:disabled { opacity: 0.4; cursor: default }
 
 .titles th, thead .label { color: var(--ink); font-weight: 700 }
 .titles th { text-align: left }
-.label { width: 8%; padding-right: 0.5rem; text-align: right }
-.month { width: 3.85% }
-.total, .sold { width: 5%; padding-right: 0.3rem; text-align: right }
+.label { width: 7%; padding-right: 0.5rem; text-align: right }
+.month { width: 3.3% }
+.month button { padding-block: 0.2rem }
+.month small { display: block; margin-top: 0.1rem; color: inherit; font-size: 0.85em; line-height: inherit }
+.total, .sold { width: 4%; padding-right: 0.3rem; text-align: right }
 .rate { padding-left: 0.6rem; text-align: left }
 td.total, .totals td { color: var(--returns); font-weight: 700 }
 td.sold, .sales td { color: var(--sales) }
-.sales td { font-size: 0.9em; font-weight: 400 }
+.sales td { font-size: 0.8em; font-weight: 400 }
 .headlines td { font-weight: 700 }
 .totals > * { border-top: 1px solid var(--soft-ink) }
 .total { border-left: 1px solid var(--soft-ink) }
 .incomplete { color: var(--soft-ink) }
 .incomplete b { font-weight: 400 }
-.incomplete small { font-size: inherit; font-style: italic }
+.incomplete small { display: block; font-size: 0.8em; font-style: italic }
 
 .cell, td.open { border: 1px solid var(--sheet); background-clip: padding-box }
 .cell { background-color: color-mix(in srgb, var(--returns) calc(12% + var(--strength) * 0.85), transparent); cursor: pointer }
@@ -38,17 +40,17 @@ th.in-column, .headlines .in-column { background: var(--returns) }
 
 /* A narrow screen has room for the shape and the totals. The chosen month's cells are listed below it. */
 @media (max-width: 54rem) {
-  table { font-size: 0.6rem }
+  table { font-size: min(0.6rem, 2.4vw); line-height: 0.95 }
   th, td { height: 1.15rem }
   .cell span { font-size: 0 }
-  .month button, tfoot span { display: inline-block; width: auto; height: auto; padding: 0.2rem 0; vertical-align: middle; writing-mode: vertical-rl }
+  .month button, tfoot span { display: inline-block; width: 0.95em; height: auto; padding: 0.2rem 0; vertical-align: middle; writing-mode: vertical-rl; text-orientation: sideways }
   .label { padding-right: 0.2rem; white-space: normal }
   tbody .label { white-space: nowrap }
-  .month { width: 3.8% }
+  .month small { display: inline; margin: 0 }
+  .sales td { font-size: 0.9em }
   .sold, .swatch { display: none }
   .total { padding-inline: 0.15rem }
   .rate { padding-left: 0.15rem }
-  .incomplete small { display: block; font-size: 0.5rem }
   .in-column { --column: inset 1px 0 var(--returns), inset -1px 0 var(--returns) }
   .in-row > * { --row: inset 0 1px var(--ink), inset 0 -1px var(--ink) }
 }

@@ -1,6 +1,6 @@
 // The triangle, as a heat map. Each margin divides its totals by the same sales.
 import ../rules/books { Books }
-import ../rules/calendar { Month, month_count }
+import ../rules/calendar { Month, month_count, return_month_count }
 import ../rules/cohort { Cohort }
 import ../rules/measures
 import ../rules/rate { Rate }
@@ -14,12 +14,12 @@ pub view Grid(books: Books, triangle: Triangle, chosen: Month, on.choose: Month)
     <thead>
       <tr class="titles">
         <td></td>
-        <th colspan={month_count} scope="colgroup">"Sent back in →"</th>
+        <th colspan={return_month_count} scope="colgroup">"Sent back in →"</th>
         <td colspan="3"></td>
       </tr>
       <tr>
         <th class="label" scope="col">"Bought in ↓"</th>
-        for month in 0..month_count {
+        for month in 0..return_month_count {
           <th scope="col" class="month" class.in-column={month == chosen}>
             // The rows' buttons choose the same months, so the Tab key skips these.
             <button
@@ -29,7 +29,7 @@ pub view Grid(books: Books, triangle: Triangle, chosen: Month, on.choose: Month)
               disabled={month > books.month}
               on.click={on.choose(month)}
             >
-              {calendar.short_name(month)}
+              "{calendar.short_name(month)} " <small>"’{calendar.year(month) % 100}"</small>
             </button>
           </th>
         }
@@ -61,7 +61,7 @@ pub view Grid(books: Books, triangle: Triangle, chosen: Month, on.choose: Month)
               on.choose={on.choose(value)}
             />
           } else {
-            for month in 0..month_count { <td class.in-column={month == chosen}></td> }
+            for month in 0..return_month_count { <td class.in-column={month == chosen}></td> }
             <td colspan="3"></td>
           }
         </tr>
@@ -74,8 +74,9 @@ pub view Grid(books: Books, triangle: Triangle, chosen: Month, on.choose: Month)
 view Row(cohort: Cohort, triangle: Triangle, is_incomplete: Bool, chosen: Month, on.choose: Month) {
   live total = triangle.by_purchase_month[cohort.month]
 
-  for month in 0..month_count {
-    if month >= cohort.month and triangle.cells[cohort.month].get(month) is some(count) {
+  for month in 0..return_month_count {
+    has_trials = cohort.month <= month <= calendar.last_trial_month(cohort.month)
+    if has_trials and triangle.cells[cohort.month].get(month) is some(count) {
       <td
         class="cell"
         class.zero={count == 0}
@@ -88,9 +89,7 @@ view Row(cohort: Cohort, triangle: Triangle, is_incomplete: Bool, chosen: Month,
         <span role="presentation" on.click={on.choose(month)}>{count}</span>
       </td>
     } else {
-      is_open = is_incomplete
-        and month > cohort.month
-        and calendar.first_day(month) <= calendar.last_trial_day(cohort.month)
+      is_open = is_incomplete and has_trials
       <td class.open={is_open} class.striped={is_open} class.in-column={month == chosen}></td>
     }
   }
@@ -137,7 +136,7 @@ fn whole_percent(reading: Rate?) -> Text {
 view Margin(label: Str, texts: [Text], chosen: Month, ...tr) {
   <tr ...>
     <th scope="row" class="label">{label}</th>
-    for month in 0..month_count {
+    for month in 0..return_month_count {
       <td class.in-column={month == chosen}><span>{texts.get(month) else ""}</span></td>
     }
     <td colspan="3"></td>

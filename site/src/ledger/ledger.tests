@@ -18,7 +18,7 @@ test "at the end of 2026, the triangle has these rows and columns" {
   tab = open_tab("/")
   tab.type("Date of the books", "5")
   expect List.filled_by(7, month => row(tab, month)) == [
-    "Jul ’26 7 9 8 17 1 0 42 300 14.0%",
+    "Jul ’26 7 9 8 17 1 42 300 14.0%",
     "Aug ’26 7 14 15 20 3 59 420 14.0%",
     "Sep ’26 10 20 19 33 82 590 13.9% incomplete",
     "Oct ’26 16 27 26 69 830 8.3% incomplete",
@@ -32,6 +32,19 @@ test "at the end of 2026, the triangle has these rows and columns" {
 
   // September has one month still to run, October two, November three and December four.
   expect tab.count(css(".triangle .open")) == 10
+}
+
+test "the columns run to April 2028, and a row is blank once its trials have ended" {
+  tab = open_tab("/")
+  heads = tab.texts(css(".triangle .month"))
+  expect heads.size == 22
+  expect [0, 5, 6, 17, 18, 21].map(month => heads[month])
+    == ["Jul ’26", "Dec ’26", "Jan ’27", "Dec ’27", "Jan ’28", "Apr ’28"]
+  expect row(tab, 0) == "Jul ’26 7 9 8 17 1 42 300 14.0%"
+  expect tab.count(css(".triangle tbody tr")) == 18
+  for slider in ["Date of the books", "Date of the race"] {
+    expect tab.attribute(slider, "max") == "17"
+  }
 }
 
 test "on every date, the cells and both margins on the screen add up to the same total" {
@@ -88,7 +101,10 @@ test "going back to before the chosen month explains one that has happened" {
 
 fn expected_row(known: Model, bought: Int) -> Text {
   if bought > known.viewed { return "" }
-  cells = known.months()[bought..].map(returned => "{known.cell(bought, returned)}").join(" ")
+  cells = known.months()[bought..]
+    .filter(returned => returned <= model.trials_end_in(bought))
+    .map(returned => "{known.cell(bought, returned)}")
+    .join(" ")
   (total, sold) = (known.row_total(bought), known.sold[bought])
   mark = if known.incomplete().has(bought) { " incomplete" } else { "" }
   "{cells} {total} {sold.with_commas()} {model.percent(total, sold) else "–"}{mark}"
@@ -119,7 +135,7 @@ test "on every date, each figure and mark in the triangle is the plain model's" 
     total = known.months().sum(month => known.row_total(month)).with_commas()
     expect tab.texts(css("#agreement")) == ["Rows total {total}. Columns total {total}."]
 
-    expect tab.count(css(".triangle thead button:disabled")) == 17 - viewed
+    expect tab.count(css(".triangle thead button:disabled")) == 21 - viewed
     worst = known.months()
       .filter(month => known.sold[month] > 0)
       .max_by(month => F64(known.column_total(month)) / F64(known.sold[month]))
@@ -128,7 +144,7 @@ test "on every date, each figure and mark in the triangle is the plain model's" 
 
     // A month's last trials end in the fourth month after it.
     expect tab.count(css(".triangle .open.striped"))
-      == known.incomplete().sum(month => min(month + 4, 17) - viewed)
+      == known.incomplete().sum(month => month + 4 - viewed)
   }
 }
 

@@ -19,6 +19,11 @@ pub fn name_of(month: Int) -> Text {
   "{time.month_names[date.month - 1]} {date.year}"
 }
 
+// The month in which the last of a purchase month's trials ends.
+pub fn trials_end_in(bought: Int) -> Int {
+  month_of(closing_day(bought).plus_days(100) else panic("that's in range"))
+}
+
 pub data Fraction { top: Int, bottom: Int }
 
 // A half is rounded up.
