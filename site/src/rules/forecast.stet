@@ -8,6 +8,11 @@ import ./company { Company }
 // What the finished months teach: of `sold` mattresses, `back_by_night[n]` were back by night n.
 pub type Experience { pub readonly sold: Int, pub readonly back_by_night: List<Int> }
   claim @sold > 0 and @back_by_night.size == trial_nights + 1
+  claim every count in @back_by_night { 0 <= count <= calendar.month_count * max_sales }
+  // The counts never fall from one night to a later one.
+  claim every later, count in @back_by_night {
+    every earlier in 0..later { @back_by_night[earlier] <= count }
+  }
 
 // How many of these months' mattresses came back on one night of their trials.
 spec fn back_on(cohorts: [Cohort], night: Int) -> Int {

@@ -14,6 +14,14 @@ fn percent_for(month: Month, known: Books) -> Int {
   (found.returned + found.to_come) * 100 / found.sold
 }
 
+// What would be learned if every return came on the same night of its trial.
+pub fn all_back_on(night: Int) -> Experience {
+  Experience {
+    sold: 100,
+    back_by_night: List.filled_by(trial_nights + 1, n => if n < night { 0 } else { 14 }),
+  }
+}
+
 test "there's no forecast until July's trials have ended, in November" {
   whole = Company(boom)
   expect forecasts(Books(whole, 3)).is_empty()

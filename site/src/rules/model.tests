@@ -102,6 +102,40 @@ pub fn Model.estimates(self) -> List<Estimate> {
   })
 }
 
+pub data Coming { bought: Int, returned: Int, count: Int }
+
+// The triangle's forecast cells, a row at a time.
+pub fn Model.coming(self) -> List<Coming> {
+  back_after = List.filled_by(101, nights => @back_after(nights))
+  var cells = List<Coming>()
+  for it in @estimates() {
+    (closing, last) = (closing_day(it.month), trials_end_in(it.month))
+    days = Int(closing.day)
+
+    // The top of "Usual by now" on this date, and at each later month's end.
+    usual = List.filled_by(last - @viewed + 1, ahead => {
+      nights = time.days_between(closing, closing_day(@viewed + ahead))
+      it.sold * List.filled_by(days, day => back_after[min(nights + day, 100)]).sum()
+    })
+
+    remaining = it.sold * days * back_after[100] - it.usual.top
+    running = usual.map(top => {
+      Fraction { top: it.to_come.rounded() * (top - it.usual.top), bottom: remaining }.rounded()
+    })
+
+    for ahead in 1..running.size {
+      count = running[ahead] - running[ahead - 1]
+      cells.push(Coming { bought: it.month, returned: @viewed + ahead, count })
+    }
+  }
+
+  cells
+}
+
+pub fn total_of(cells: [Coming]) -> Int? {
+  if cells.is_empty() { none } else { cells.sum(it => it.count) }
+}
+
 // A rate as the page writes it, such as "14.0%".
 pub fn percent(returns: Int, sales: Int) -> Text? {
   if sales == 0 { return none }

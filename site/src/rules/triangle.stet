@@ -37,24 +37,24 @@ pub fn Triangle.new(books: Books) -> Triangle {
   cells = books.cohorts.map(cohort => row_of(cohort, books.month))
   Triangle {
     by_purchase_month: cells.map(row => row.sum()),
-    by_return_month: column_totals(cells),
+    by_return_month: column_totals(cells, cells.size),
     cells,
   }
 }
 
-fn column_totals(rows: [List<Int>]) -> List<Int> {
-  require every row in rows { row.size == rows.size }
+pub fn column_totals(rows: [List<Int>], width: Size) -> List<Int> {
+  require every row in rows { row.size == width }
   proved require rows.size <= calendar.month_count
   proved require every row in rows {
     every count in row { 0 <= count <= cohort.max_sales }
   }
 
-  claim result.size == rows.size
+  claim result.size == width
   claim every column, total in result { total == rows.sum(row => row[column]) }
   claim result.sum() == rows.sum(row => row.sum())
 
   var totals = List<Int>()
-  for column in 0..rows.size {
+  for column in 0..width {
     invariant totals.sum() == rows.sum(row => row[..column].sum())
 
     totals.push(rows.sum(row => row[column]))
