@@ -36,6 +36,15 @@ pub fn draw(tab: BrowserTab, pad: Str, points: [(Int, F64)]) {
   tab.pointer_up()
 }
 
+pub fn numbers(tab: BrowserTab, selector: Str) -> List<Int> {
+  tab.texts(css(selector)).filter_map(text => text.to_int())
+}
+
+// The forecast cells in one row of a chapter's triangle.
+pub fn forecast_cells(tab: BrowserTab, chapter: Str, bought: Int) -> List<Int> {
+  numbers(tab, "{chapter} .triangle tbody tr:nth-child({bought + 1}) .coming")
+}
+
 // The sales of 2027, as the stage's bars give them.
 pub fn sales_shown(tab: BrowserTab) -> List<Text> {
   List.filled_by(12, i => {

@@ -10,9 +10,11 @@ button:disabled { opacity: 0.4; cursor: default }
 .month { width: 3.3% }
 .month button { padding-block: 0.2rem }
 .month small { display: block; margin-top: 0.1rem; color: inherit; font-size: 0.85em; line-height: inherit }
-.total, .sold { width: 4%; padding-right: 0.3rem; text-align: right }
+.total, .to-come, .sold { width: 4%; padding-right: 0.3rem; text-align: right }
 .rate { padding-left: 0.6rem; text-align: left }
 td.total, .totals td { color: var(--returns); font-weight: 700 }
+th.to-come { white-space: normal }
+td.to-come, .totals-to-come td { color: var(--forecast); font-style: italic; font-weight: 700 }
 td.sold, .sales td { color: var(--sales) }
 .sales td { font-size: 0.8em; font-weight: 400 }
 .headlines td { font-weight: 700 }
@@ -22,18 +24,21 @@ td.sold, .sales td { color: var(--sales) }
 .incomplete b { font-weight: 400 }
 .incomplete small { display: block; font-size: 0.8em; font-style: italic }
 
-.cell, td.open { border: 1px solid var(--sheet); background-clip: padding-box }
+.cell, .coming, td.open { border: 1px solid var(--sheet); background-clip: padding-box }
 .cell { background-color: color-mix(in srgb, var(--returns) calc(12% + var(--strength) * 0.85), transparent); cursor: pointer }
-.cell span { display: grid; place-items: center; height: 100% }
+.cell span, .coming span { display: grid; place-items: center; height: 100% }
 .cell.strong { color: var(--sheet) }
 .cell.zero { background-color: color-mix(in srgb, var(--ink) 4%, transparent); color: color-mix(in srgb, var(--ink) 25%, transparent) }
 td.open { color: color-mix(in srgb, var(--sales) 55%, transparent); background: repeating-linear-gradient(135deg, currentColor 0 2px, transparent 2px 6px) padding-box }
+
+/* A forecast is dashed and slanted, so that it can be told from real returns without its color. */
+.coming { outline: 1px dashed var(--forecast); outline-offset: -2px; background-color: color-mix(in srgb, var(--forecast) calc(var(--strength) * 0.3), transparent); font-style: italic }
 
 /* The chosen month's column and row are outlined, and cross on the diagonal. */
 .in-column { --column: inset 2px 0 var(--returns), inset -2px 0 var(--returns) }
 .in-row > * { --row: inset 0 2px var(--ink), inset 0 -2px var(--ink) }
 .in-column, .in-row > * { box-shadow: var(--column, 0 0 transparent), var(--row, 0 0 transparent) }
-.cell.in-column, .in-row .cell, .in-row td.open { border: 0 }
+:is(.cell, .coming).in-column, .in-row :is(.cell, .coming, td.open) { border: 0 }
 th.in-column, .in-row th, .headlines .in-column { color: var(--sheet); font-weight: 700 }
 th.in-column, .headlines .in-column { background: var(--returns) }
 .in-row th { background: var(--ink) }
@@ -42,14 +47,14 @@ th.in-column, .headlines .in-column { background: var(--returns) }
 @media (max-width: 54rem) {
   table { font-size: min(0.6rem, 2.4vw); line-height: 0.95 }
   th, td { height: 1.15rem }
-  .cell span { font-size: 0 }
+  .cell span, .coming span { font-size: 0 }
   .month button, tfoot span { display: inline-block; width: 0.95em; height: auto; padding: 0.2rem 0; vertical-align: middle; writing-mode: vertical-rl; text-orientation: sideways }
   .label { padding-right: 0.2rem; white-space: normal }
   tbody .label { white-space: nowrap }
   .month small { display: inline; margin: 0 }
   .sales td { font-size: 0.9em }
   .sold, .swatch { display: none }
-  .total { padding-inline: 0.15rem }
+  .total, .to-come { padding-inline: 0.15rem }
   .rate { padding-left: 0.15rem }
   .in-column { --column: inset 1px 0 var(--returns), inset -1px 0 var(--returns) }
   .in-row > * { --row: inset 0 1px var(--ink), inset 0 -1px var(--ink) }

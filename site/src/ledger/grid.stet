@@ -1,4 +1,5 @@
 // The triangle, as a heat map. Each margin divides its totals by the same sales.
+import ../rules/arrivals { Arrivals, Schedule }
 import ../rules/books { Books }
 import ../rules/calendar { Month, month_count, return_month_count }
 import ../rules/cohort { Cohort }
@@ -9,13 +10,21 @@ import ../rules/triangle { Triangle }
 // A cell with this many returns has the strongest color.
 const fullest_cell = 260
 
-pub view Grid(books: Books, triangle: Triangle, chosen: Month, on.choose: Month) {
+fn strength(count: Int) -> Int { min(count * 100 / fullest_cell, 100) }
+
+pub view Grid(
+  books: Books,
+  triangle: Triangle,
+  arrivals: Arrivals,
+  chosen: Month,
+  on.choose: Month,
+) {
   <table class="triangle" aria-label="Returns by purchase month and return month">
     <thead>
       <tr class="titles">
         <td></td>
         <th colspan={return_month_count} scope="colgroup">"Sent back in →"</th>
-        <td colspan="3"></td>
+        <td colspan="4"></td>
       </tr>
       <tr>
         <th class="label" scope="col">"Bought in ↓"</th>
@@ -34,6 +43,7 @@ pub view Grid(books: Books, triangle: Triangle, chosen: Month, on.choose: Month)
           </th>
         }
         <th class="total" scope="col">"Back"</th>
+        <th class="to-come" scope="col">"To come"</th>
         <th class="sold" scope="col">"Sold"</th>
         <th class="rate" scope="col">"Rate"</th>
       </tr>
@@ -56,22 +66,30 @@ pub view Grid(books: Books, triangle: Triangle, chosen: Month, on.choose: Month)
             <Row
               cohort={cohort}
               triangle={triangle}
+              schedule={arrivals.row(bought)}
               is_incomplete={cohort.is_incomplete(books.today())}
               chosen={chosen}
               on.choose={on.choose(value)}
             />
           } else {
             for month in 0..return_month_count { <td class.in-column={month == chosen}></td> }
-            <td colspan="3"></td>
+            <td colspan="4"></td>
           }
         </tr>
       }
     </tbody>
-    <ColumnTotals books={books} triangle={triangle} chosen={chosen}/>
+    <ColumnTotals books={books} triangle={triangle} arrivals={arrivals} chosen={chosen}/>
   </table>
 }
 
-view Row(cohort: Cohort, triangle: Triangle, is_incomplete: Bool, chosen: Month, on.choose: Month) {
+view Row(
+  cohort: Cohort,
+  triangle: Triangle,
+  schedule: Schedule?,
+  is_incomplete: Bool,
+  chosen: Month,
+  on.choose: Month,
+) {
   live total = triangle.by_purchase_month[cohort.month]
 
   for month in 0..return_month_count {
@@ -82,11 +100,22 @@ view Row(cohort: Cohort, triangle: Triangle, is_incomplete: Bool, chosen: Month,
         class.zero={count == 0}
         class.strong={count * 5 > fullest_cell * 4}
         class.in-column={month == chosen}
-        style.--strength="{min(count * 100 / fullest_cell, 100)}%"
+        style.--strength="{strength(count)}%"
         data-tip="{count} bought in {calendar.name(cohort.month)} came back in {calendar.name(month)}"
       >
         // This is a shortcut for a pointer. The keyboard has the rows' buttons.
         <span role="presentation" on.click={on.choose(month)}>{count}</span>
+      </td>
+    } else if schedule?.cell(month) is some(count) {
+      words = "Forecast: {count} bought in {calendar.name(cohort.month)} to come back in {calendar.name(month)}"
+      <td
+        class="coming"
+        class.in-column={month == chosen}
+        style.--strength="{strength(count)}%"
+        aria-label={words}
+        data-tip={words}
+      >
+        <span>{count}</span>
       </td>
     } else {
       is_open = is_incomplete and has_trials
@@ -94,6 +123,7 @@ view Row(cohort: Cohort, triangle: Triangle, is_incomplete: Bool, chosen: Month,
     }
   }
   <td class="total">{@total}</td>
+  <td class="to-come">{figure(schedule?.forecast.to_come)}</td>
   <td class="sold">{cohort.sold.with_commas()}</td>
   <td class="rate" class.incomplete={is_incomplete}>
     <b>{Rate.of(@total, cohort.sold)?.label() else "–"}</b>
@@ -103,7 +133,9 @@ view Row(cohort: Cohort, triangle: Triangle, is_incomplete: Bool, chosen: Month,
   </td>
 }
 
-view ColumnTotals(books: Books, triangle: Triangle, chosen: Month) {
+fn figure(total: Int?) -> Text { total.map(count => "{count}") else "" }
+
+view ColumnTotals(books: Books, triangle: Triangle, arrivals: Arrivals, chosen: Month) {
   live headlines = books.cohorts.map(cohort => measures.headline(books, cohort.month))
 
   <tfoot>
@@ -112,6 +144,12 @@ view ColumnTotals(books: Books, triangle: Triangle, chosen: Month) {
       label="Back"
       chosen={chosen}
       texts={triangle.by_return_month.map(total => "{total}")}
+    />
+    <Margin
+      class="totals-to-come"
+      label="To come"
+      chosen={chosen}
+      texts={List.filled_by(return_month_count, month => figure(arrivals.expected_in(month)))}
     />
     <Margin
       class="sales"
@@ -139,6 +177,6 @@ view Margin(label: Str, texts: [Text], chosen: Month, ...tr) {
     for month in 0..return_month_count {
       <td class.in-column={month == chosen}><span>{texts.get(month) else ""}</span></td>
     }
-    <td colspan="3"></td>
+    <td colspan="4"></td>
   </tr>
 }

@@ -11,7 +11,9 @@
 .readings { display: grid; grid-auto-rows: 1fr; gap: 1rem }
 
 footer { display: flex; flex-wrap: wrap; justify-content: space-between; gap: 0.2rem 1.5rem; margin-top: 0.7rem; font-size: 0.8rem }
-footer span { color: var(--soft-ink) }
+.key { display: flex; flex: 100%; flex-wrap: wrap; gap: inherit; color: var(--soft-ink) }
+.key > :first-child { margin-right: auto }
+.key .swatch.dashed { border: 1px dashed; background: none }
 
 @media (max-width: 76rem) {
   .spread { grid-template-columns: minmax(0, 1fr) }

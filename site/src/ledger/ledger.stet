@@ -1,5 +1,6 @@
 // The second chapter, which opens the books on any date that the reader chooses.
 import ../date_slider { DateSlider }
+import ../rules/arrivals { Arrivals }
 import ../rules/books { Books }
 import ../rules/calendar { Month }
 import ../rules/triangle { Triangle }
@@ -14,6 +15,7 @@ var picked: Month? = none
 
 live books = Books(sketch.company, @viewed)
 live triangle = Triangle(@books)
+live arrivals = Arrivals(@books)
 
 // Until the reader picks a month that's in the books, the worst headline so far is explained.
 live chosen = if @picked is some(month) and month <= @viewed { month } else { worst_month() }
@@ -45,14 +47,30 @@ pub view Ledger() {
     </div>
     <div class="spread">
       <div class="sheet triangle-sheet">
-        <Grid books={@books} triangle={@triangle} chosen={@chosen} on.choose={@picked = value}/>
+        <Grid
+          books={@books}
+          triangle={@triangle}
+          arrivals={@arrivals}
+          chosen={@chosen}
+          on.choose={@picked = value}
+        />
         <footer>
-          <span>"Choose any month to read it both ways."</span>
-          <span><i class="swatch striped sales-ink"></i>"Trials still running"</span>
+          <div class="key">
+            <span>"Choose any month to read it."</span>
+            <span><i class="swatch returns-ink"></i>"Real returns"</span>
+            <span><i class="swatch dashed forecast-ink"></i><i>"Forecasts"</i></span>
+            <span><i class="swatch striped sales-ink"></i>"Trials still running"</span>
+          </div>
           <b id="agreement">
             "Rows total {@triangle.by_purchase_month.sum().with_commas()}. "
             "Columns total {@triangle.by_return_month.sum().with_commas()}."
           </b>
+          if not @arrivals.rows.is_empty() {
+            <b class="agreement-to-come forecast-ink">
+              "Still to come: rows total {@arrivals.rows.sum(row => row.forecast.to_come).with_commas()}. "
+              "Columns total {@arrivals.by_return_month.sum().with_commas()}."
+            </b>
+          }
         </footer>
       </div>
       <div class="readings" aria-live="polite">

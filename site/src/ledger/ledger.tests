@@ -1,17 +1,13 @@
 // The figures here were worked out by a separate model of the same company.
 import test_tabs { BrowserTab, css, open_tab }
-import ../helpers { open_with_sales, ragged, with_another_future }
+import ../helpers { numbers, open_with_sales, ragged, with_another_future }
 import ../rules/company { Company }
-import ../rules/model { Fraction, Model }
+import ../rules/model { Coming, Fraction, Model }
 
 with test_tabs
 
 fn row(tab: BrowserTab, month: Int) -> Text {
   tab.texts(css(".triangle tbody tr:nth-child({month + 1})")).join("")
-}
-
-fn numbers(tab: BrowserTab, selector: Str) -> List<Int> {
-  tab.texts(css(selector)).filter_map(text => text.to_int())
 }
 
 test "at the end of 2026, the triangle has these rows and columns" {
@@ -20,18 +16,22 @@ test "at the end of 2026, the triangle has these rows and columns" {
   expect List.filled_by(7, month => row(tab, month)) == [
     "Jul ’26 7 9 8 17 1 42 300 14.0%",
     "Aug ’26 7 14 15 20 3 59 420 14.0%",
-    "Sep ’26 10 20 19 33 82 590 13.9% incomplete",
-    "Oct ’26 16 27 26 69 830 8.3% incomplete",
-    "Nov ’26 22 38 60 1,160 5.2% incomplete",
-    "Dec ’26 30 30 1,620 1.9% incomplete",
+    "Sep ’26 10 20 19 33 2 82 2 590 13.9% incomplete",
+    "Oct ’26 16 27 26 45 3 69 48 830 8.3% incomplete",
+    "Nov ’26 22 38 38 59 7 60 104 1,160 5.2% incomplete",
+    "Dec ’26 30 55 46 89 10 30 200 1,620 1.9% incomplete",
     "Jan ’27",
   ]
-  expect tab.texts(css(".triangle tfoot tr"))
-    == ["Back 7 16 32 68 89 130", "Sold 300 420 590 830 1,160 1,620", "Headline 2% 4% 5% 8% 8% 8%"]
+  expect tab.texts(css(".triangle tfoot tr")) == [
+    "Back 7 16 32 68 89 130",
+    "To come 140 108 96 10",
+    "Sold 300 420 590 830 1,160 1,620",
+    "Headline 2% 4% 5% 8% 8% 8%",
+  ]
   expect tab.texts(css("#agreement")) == ["Rows total 342. Columns total 342."]
 
   // September has one month still to run, October two, November three and December four.
-  expect tab.count(css(".triangle .open")) == 10
+  expect tab.count(css(".triangle .coming")) == 10
 }
 
 test "the columns run to April 2028, and a row is blank once its trials have ended" {
@@ -99,7 +99,7 @@ test "going back to before the chosen month explains one that has happened" {
   expect tab.is_disabled("Bought in November 2027")
 }
 
-fn expected_row(known: Model, bought: Int) -> Text {
+fn expected_row(known: Model, coming: [Coming], bought: Int) -> Text {
   if bought > known.viewed { return "" }
   cells = known.months()[bought..]
     .filter(returned => returned <= model.trials_end_in(bought))
@@ -107,17 +107,22 @@ fn expected_row(known: Model, bought: Int) -> Text {
     .join(" ")
   (total, sold) = (known.row_total(bought), known.sold[bought])
   mark = if known.incomplete().has(bought) { " incomplete" } else { "" }
-  "{cells} {total} {sold.with_commas()} {model.percent(total, sold) else "–"}{mark}"
+  ahead = coming.filter(it => it.bought == bought)
+  forecasts = ahead.map(it => " {it.count}").join("")
+  to_come = model.total_of(ahead).map(count => " {count}") else ""
+  "{cells}{forecasts} {total}{to_come} {sold.with_commas()} {model.percent(total, sold) else "–"}{mark}"
 }
 
-fn expected_margins(known: Model) -> List<Text> {
+fn expected_margins(known: Model, coming: [Coming]) -> List<Text> {
   headlines = known.months().map(month => {
     rate = Fraction { top: known.column_total(month) * 100, bottom: known.sold[month] }
     if rate.bottom == 0 { "–" } else { "{rate.rounded()}%" }
   })
 
+  to_come = List.filled_by(22, month => model.total_of(coming.filter(it => it.returned == month)))
   [
     "Back " + known.months().map(month => "{known.column_total(month)}").join(" "),
+    "To come" + to_come.filter_map(total => total.map(count => " {count}")).join(""),
     "Sold " + known.sold.map(sold => sold.with_commas()).join(" "),
     "Headline " + headlines.join(" "),
   ]
@@ -129,11 +134,15 @@ test "on every date, each figure and mark in the triangle is the plain model's" 
   for viewed in 0..18 {
     tab.type("Date of the books", "{viewed}")
     known = Model(whole, viewed)
+    coming = known.coming()
     rows = tab.texts(css(".triangle tbody tr")).map(text => text.words().list()[2..].join(" "))
-    expect rows == List.filled_by(18, bought => expected_row(known, bought))
-    expect tab.texts(css(".triangle tfoot tr")) == expected_margins(known)
+    expect rows == List.filled_by(18, bought => expected_row(known, coming, bought))
+    expect tab.texts(css(".triangle tfoot tr")) == expected_margins(known, coming)
     total = known.months().sum(month => known.row_total(month)).with_commas()
     expect tab.texts(css("#agreement")) == ["Rows total {total}. Columns total {total}."]
+    expect tab.texts(css(".agreement-to-come")).first() == model.total_of(coming).map(count => {
+      "Still to come: rows total {count.with_commas()}. Columns total {count.with_commas()}."
+    })
 
     expect tab.count(css(".triangle thead button:disabled")) == 21 - viewed
     worst = known.months()
@@ -144,7 +153,11 @@ test "on every date, each figure and mark in the triangle is the plain model's" 
 
     // A month's last trials end in the fourth month after it.
     expect tab.count(css(".triangle .open.striped"))
-      == known.incomplete().sum(month => month + 4 - viewed)
+      == if coming.is_empty() { known.incomplete().sum(month => month + 4 - viewed) } else { 0 }
+    for it in coming {
+      place = "tr:nth-child({it.bought + 1}) .coming:nth-child({it.returned + 2})"
+      expect numbers(tab, ".triangle {place}") == [it.count]
+    }
   }
 }
 
