@@ -32,15 +32,17 @@ td.sold, .sales td { color: var(--sales) }
 td.open { color: color-mix(in srgb, var(--sales) 55%, transparent); background: repeating-linear-gradient(135deg, currentColor 0 2px, transparent 2px 6px) padding-box }
 
 /* A forecast is dashed and slanted, so that it can be told from real returns without its color. */
-.coming { outline: 1px dashed var(--forecast); outline-offset: -2px; background-color: color-mix(in srgb, var(--forecast) calc(var(--strength) * 0.3), transparent); font-style: italic }
+.coming { outline: 1px dashed var(--forecast); outline-offset: -2px; background-color: color-mix(in srgb, var(--forecast) calc(var(--strength) * 0.3), transparent); font-style: italic; cursor: pointer }
 
 /* The chosen month's column and row are outlined, and cross on the diagonal. */
-.in-column { --column: inset 2px 0 var(--returns), inset -2px 0 var(--returns) }
+table { --chosen: var(--returns) }
+.looking-ahead { --chosen: var(--forecast) }
+.in-column { --column: inset 2px 0 var(--chosen), inset -2px 0 var(--chosen) }
 .in-row > * { --row: inset 0 2px var(--ink), inset 0 -2px var(--ink) }
 .in-column, .in-row > * { box-shadow: var(--column, 0 0 transparent), var(--row, 0 0 transparent) }
 :is(.cell, .coming).in-column, .in-row :is(.cell, .coming, td.open) { border: 0 }
 th.in-column, .in-row th, .headlines .in-column { color: var(--sheet); font-weight: 700 }
-th.in-column, .headlines .in-column { background: var(--returns) }
+th.in-column, .headlines .in-column { background: var(--chosen) }
 .in-row th { background: var(--ink) }
 
 /* A narrow screen has room for the shape and the totals. The chosen month's cells are listed below it. */
@@ -56,6 +58,6 @@ th.in-column, .headlines .in-column { background: var(--returns) }
   .sold, .swatch { display: none }
   .total, .to-come { padding-inline: 0.15rem }
   .rate { padding-left: 0.15rem }
-  .in-column { --column: inset 1px 0 var(--returns), inset -1px 0 var(--returns) }
+  .in-column { --column: inset 1px 0 var(--chosen), inset -1px 0 var(--chosen) }
   .in-row > * { --row: inset 0 1px var(--ink), inset 0 -1px var(--ink) }
 }

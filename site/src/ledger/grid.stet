@@ -1,7 +1,7 @@
 // The triangle, as a heat map. Each margin divides its totals by the same sales.
 import ../rules/arrivals { Arrivals, Schedule }
 import ../rules/books { Books }
-import ../rules/calendar { Month, month_count, return_month_count }
+import ../rules/calendar { ReturnMonth, month_count, return_month_count }
 import ../rules/cohort { Cohort }
 import ../rules/measures
 import ../rules/rate { Rate }
@@ -16,10 +16,14 @@ pub view Grid(
   books: Books,
   triangle: Triangle,
   arrivals: Arrivals,
-  chosen: Month,
-  on.choose: Month,
+  chosen: ReturnMonth,
+  on.choose: ReturnMonth,
 ) {
-  <table class="triangle" aria-label="Returns by purchase month and return month">
+  <table
+    class="triangle"
+    class.looking-ahead={chosen > books.month}
+    aria-label="Returns by purchase month and return month"
+  >
     <thead>
       <tr class="titles">
         <td></td>
@@ -29,13 +33,15 @@ pub view Grid(
       <tr>
         <th class="label" scope="col">"Bought in ↓"</th>
         for month in 0..return_month_count {
+          is_coming = arrivals.expected_in(month) is not none
           <th scope="col" class="month" class.in-column={month == chosen}>
-            // The rows' buttons choose the same months, so the Tab key skips these.
+            // The rows' buttons choose the months in the books, so Tab stops only on coming ones.
             <button
               class="plain"
-              tabindex="-1"
-              aria-label="Sent back in {calendar.name_and_year(month)}"
-              disabled={month > books.month}
+              tabindex={if is_coming { 0 } else { -1 }}
+              aria-label="{if is_coming { "Expected" } else { "Sent" }} back in {calendar.name_and_year(month)}"
+              aria-pressed={month == chosen}
+              disabled={month > books.month and not is_coming}
               on.click={on.choose(month)}
             >
               "{calendar.short_name(month)} " <small>"’{calendar.year(month) % 100}"</small>
@@ -50,12 +56,13 @@ pub view Grid(
     </thead>
     <tbody>
       for bought in 0..month_count {
-        <tr class.in-row={bought == chosen}>
+        is_chosen = bought == chosen and chosen <= books.month
+        <tr class.in-row={is_chosen}>
           <th scope="row" class="label">
             <button
               class="plain"
               aria-label="Bought in {calendar.name_and_year(bought)}"
-              aria-pressed={bought == chosen}
+              aria-pressed={is_chosen}
               disabled={bought > books.month}
               on.click={on.choose(bought)}
             >
@@ -87,8 +94,8 @@ view Row(
   triangle: Triangle,
   schedule: Schedule?,
   is_incomplete: Bool,
-  chosen: Month,
-  on.choose: Month,
+  chosen: ReturnMonth,
+  on.choose: ReturnMonth,
 ) {
   live total = triangle.by_purchase_month[cohort.month]
 
@@ -115,7 +122,7 @@ view Row(
         aria-label={words}
         data-tip={words}
       >
-        <span>{count}</span>
+        <span role="presentation" on.click={on.choose(month)}>{count}</span>
       </td>
     } else {
       is_open = is_incomplete and has_trials
@@ -135,7 +142,7 @@ view Row(
 
 fn figure(total: Int?) -> Text { total.map(count => "{count}") else "" }
 
-view ColumnTotals(books: Books, triangle: Triangle, arrivals: Arrivals, chosen: Month) {
+view ColumnTotals(books: Books, triangle: Triangle, arrivals: Arrivals, chosen: ReturnMonth) {
   live headlines = books.cohorts.map(cohort => measures.headline(books, cohort.month))
 
   <tfoot>
@@ -171,7 +178,7 @@ fn whole_percent(reading: Rate?) -> Text {
   "{rate.percent().round().to_fixed(0)}%"
 }
 
-view Margin(label: Str, texts: [Text], chosen: Month, ...tr) {
+view Margin(label: Str, texts: [Text], chosen: ReturnMonth, ...tr) {
   <tr ...>
     <th scope="row" class="label">{label}</th>
     for month in 0..return_month_count {

@@ -1,5 +1,5 @@
 // The triangle's forecasts. The figures here are the owner's.
-import test_tabs { css, open_tab }
+import test_tabs { BrowserTab, css, open_tab, role }
 import ../helpers { forecast_cells, numbers, only_june, open_with_sales }
 
 with test_tabs
@@ -48,4 +48,73 @@ test "the key, a tooltip and a spoken name all call a forecast one" {
     (css(".coming", text: "106"), "Forecast: 106 bought in December to come back in March")
   expect tab.attribute(cell, "data-tip") == words and tab.name_of(cell) == words
   expect tab.has_text(css("#ledger .key"), "Forecasts")
+}
+
+fn readings(tab: BrowserTab) -> List<Text> { tab.texts(css(".readings h3")) }
+
+test "a coming month is chosen by keyboard, has one reading, and stays chosen when it comes" {
+  tab = open_tab("/")
+  tab.type("Date of the books", "10")
+  tab.press_in(css("#ledger button", text: "Holiday rushes"), "tab")
+  expect tab.is_focused(role(:button, "Expected back in June 2027"))
+  tab.press("enter")
+  expect readings(tab) == ["Expected back in June 2027"]
+  expect tab.texts(css(".expected p, .expected li")) == [
+    "463 forecast",
+    "12 of the 2,900 sold in February",
+    "186 of the 3,600 sold in March",
+    "125 of the 4,100 sold in April",
+    "140 of the 4,200 sold in May",
+    "This counts only mattresses sold by May 31, 2027.",
+  ]
+  expect tab.count(css(".in-row")) == 0
+
+  tab.type("Date of the books", "11")
+  expect readings(tab) == ["↓ Sent back in June 2027", "→ Bought in June 2027"]
+  expect tab.texts(css(".division"))[0] == "534 ÷ 4,100 = 13.0%" and tab.count(css(".in-row")) == 1
+}
+
+test "a month chosen by a forecast cell gives way to the worst headline when it has none" {
+  tab = open_tab("/")
+  tab.click(css(".coming", text: "106"))
+  expect readings(tab) == ["Expected back in March 2028"]
+  tab.type("Date of the books", "16")
+  expect readings(tab) == ["Expected back in March 2028"]
+  tab.type("Date of the books", "15")
+  expect readings(tab)[0] == "↓ Sent back in September 2027"
+
+  // Striped cells aren't forecasts.
+  tab.click("Sent back in November 2026")
+  tab.type("Date of the books", "3")
+  expect readings(tab)[0] == "↓ Sent back in October 2026"
+  expect tab.is_disabled("Sent back in November 2026")
+}
+
+test "an incomplete month's reading lists its forecasts after its real returns" {
+  tab = open_tab("/")
+  tab.click("Bought in November 2027")
+  expect tab.texts(css("#across li")) == [
+    "35 came back in November",
+    "64 came back in December",
+    "60 forecast for January",
+    "97 forecast for February",
+    "10 forecast for March",
+  ]
+}
+
+test "a forecast of 0 is listed in both readings" {
+  tab = open_with_sales(only_june)
+  tab.type("Date of the books", "14")
+  tab.click("Bought in June 2027")
+  expect tab.texts(css("#across li")).last() == "0 forecast for October"
+  tab.click("Expected back in October 2027")
+  expect tab.texts(css(".expected li")) == ["0 of the 50 sold in June"]
+}
+
+test "in a window 390 wide, April 2028 can be chosen" {
+  tab = open_tab("/")
+  tab.resize(390, 800)
+  tab.click("Expected back in April 2028")
+  expect tab.texts(css(".expected .sum")) == ["10 forecast"]
+  for box in ["html", ".triangle-sheet"] { expect not tab.overflows_horizontally(css(box)) }
 }

@@ -2,23 +2,31 @@
 import ../date_slider { DateSlider }
 import ../rules/arrivals { Arrivals }
 import ../rules/books { Books }
-import ../rules/calendar { Month }
+import ../rules/calendar { Month, ReturnMonth }
 import ../rules/triangle { Triangle }
 import ../sales_controls { Shapes }
 import ../sketch
 import ./grid { Grid }
 import ./outlook { Outlook }
-import ./readings { Across, Down }
+import ./readings { Across, Down, Expected }
 
 var viewed: Month = calendar.last_month
-var picked: Month? = none
+var picked: ReturnMonth? = none
 
 live books = Books(sketch.company, @viewed)
 live triangle = Triangle(@books)
 live arrivals = Arrivals(@books)
 
-// Until the reader picks a month that's in the books, the worst headline so far is explained.
-live chosen = if @picked is some(month) and month <= @viewed { month } else { worst_month() }
+// Until the reader picks a month that can be read, the worst headline so far is explained.
+live chosen: ReturnMonth = if @picked is some(month) and can_be_read(month) {
+  month
+} else {
+  worst_month()
+}
+
+fn can_be_read(month: ReturnMonth) -> Bool {
+  month <= @viewed or @arrivals.expected_in(month) is not none
+}
 
 fn worst_month() -> Month {
   months = @books.cohorts.map(cohort => cohort.month)
@@ -74,8 +82,12 @@ pub view Ledger() {
         </footer>
       </div>
       <div class="readings" aria-live="polite">
-        <Down books={@books} month={@chosen}/>
-        <Across books={@books} month={@chosen}/>
+        if @chosen <= @viewed {
+          <Down books={@books} month={@chosen}/>
+          <Across books={@books} month={@chosen} schedule={@arrivals.row(@chosen)}/>
+        } else {
+          <Expected books={@books} arrivals={@arrivals} month={@chosen}/>
+        }
       </div>
     </div>
     <Outlook books={@books}/>

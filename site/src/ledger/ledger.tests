@@ -144,7 +144,8 @@ test "on every date, each figure and mark in the triangle is the plain model's" 
       "Still to come: rows total {count.with_commas()}. Columns total {count.with_commas()}."
     })
 
-    expect tab.count(css(".triangle thead button:disabled")) == 21 - viewed
+    latest = coming.map(it => it.returned).max() else viewed
+    expect tab.count(css(".triangle thead button:disabled")) == 21 - latest
     worst = known.months()
       .filter(month => known.sold[month] > 0)
       .max_by(month => F64(known.column_total(month)) / F64(known.sold[month]))
@@ -182,6 +183,7 @@ test "a chosen month is read both ways, and called incomplete, by the date on th
         == known.months().map(bought => known.cell(bought, month)).filter(count => count > 0)
       expect numbers(tab, "#across li b")
         == known.months().map(returned => known.cell(month, returned)).filter(count => count > 0)
+          + known.coming().filter(it => it.bought == month).map(it => it.count)
       expect tab.texts(css("#across .moral")).join("")
         == if known.incomplete().has(month) {
           "Incomplete. The last trial has {known.nights_left(month)} nights to run, so this can still rise."

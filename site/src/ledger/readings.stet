@@ -1,6 +1,7 @@
-// The two ways to read one month in the triangle.
+// The two ways to read a month that's in the books, and the one way to read a coming month.
+import ../rules/arrivals { Arrivals, Schedule }
 import ../rules/books { Books }
-import ../rules/calendar { Month }
+import ../rules/calendar { Month, ReturnMonth, return_month_count }
 import ../rules/measures
 import ../rules/quality { usual_percent }
 import ../rules/rate { Rate }
@@ -44,7 +45,7 @@ pub view Down(books: Books, month: Month) {
   </section>
 }
 
-pub view Across(books: Books, month: Month) {
+pub view Across(books: Books, month: Month, schedule: Schedule?) {
   live cohort = books.cohorts[month]
   live nights_left = calendar.last_trial_day(month) - books.today()
 
@@ -58,6 +59,10 @@ pub view Across(books: Books, month: Month) {
           <li><b>{count}</b>" came back in {calendar.name(later)}"</li>
         }
       }
+      for later in 0..return_month_count {
+        count = schedule?.cell(later) else continue
+        <li class="foreseen"><b>{count}</b>" forecast for {calendar.name(later)}"</li>
+      }
     </ul>
     <p class="moral">
       if @cohort.sold == 0 {
@@ -69,5 +74,24 @@ pub view Across(books: Books, month: Month) {
         "Every trial has ended, so this is the month's true rate."
       }
     </p>
+  </section>
+}
+
+pub view Expected(books: Books, arrivals: Arrivals, month: ReturnMonth) {
+  <section class="expected sheet">
+    <h3 class="forecast-ink">"Expected back in {calendar.name_and_year(month)}"</h3>
+    <p class="sum">
+      <span class="forecast-ink">{arrivals.by_return_month[month].with_commas()}</span>" forecast"
+    </p>
+    <ul>
+      for row in arrivals.rows key row.forecast.month {
+        count = row.cell(month) else continue
+        <li class="foreseen">
+          <b>{count}</b>
+          " of the {row.forecast.sold.with_commas()} sold in {calendar.name(row.forecast.month)}"
+        </li>
+      }
+    </ul>
+    <p class="moral">"This counts only mattresses sold by {calendar.closing_date(books.month)}."</p>
   </section>
 }
