@@ -27,6 +27,29 @@ pub fn Books.new(company: Company, month: Month) -> Books {
   Books { month, cohorts: company.cohorts[..=month].map(cohort => cohort.as_of(today)) }
 }
 
+// These books as they stood at the end of an earlier month.
+pub fn Books.as_of(self, month: Month) -> Books {
+  require month <= @month
+  claim result.month == month
+
+  Books { month, cohorts: @cohorts[..=month].map(it => it.as_of(calendar.last_day(month))) }
+}
+
+pub proof fn earlier_books_are_recovered(company: Company, earlier: Month, later: Month) {
+  require earlier <= later
+  claim Books(company, later).as_of(earlier) == Books(company, earlier)
+
+  prove every i in 0..=earlier {
+    Books(company, later).as_of(earlier).cohorts[i] == Books(company, earlier).cohorts[i]
+  } by {
+    cohort.cutting_twice(
+      company.cohorts[i].returns,
+      calendar.last_day(earlier),
+      calendar.last_day(later),
+    )
+  }
+}
+
 pub fn Books.today(self) -> Int { calendar.last_day(@month) }
 
 // Some buyer still has some of their hundred nights left when this month ends.

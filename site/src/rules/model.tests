@@ -136,6 +136,14 @@ pub fn total_of(cells: [Coming]) -> Int? {
   if cells.is_empty() { none } else { cells.sum(it => it.count) }
 }
 
+// Each purchase month that had a forecast a month before, with what was expected and what came.
+pub fn check(whole: Company, viewed: Int) -> List<(Int, Int, Int)> {
+  if viewed == 0 { return [] }
+  now = Model(whole, viewed)
+  due = Model(whole, viewed - 1).coming().filter(it => it.returned == viewed)
+  due.map(it => (it.bought, it.count, now.cell(it.bought, viewed)))
+}
+
 // A rate as the page writes it, such as "14.0%".
 pub fn percent(returns: Int, sales: Int) -> Text? {
   if sales == 0 { return none }
