@@ -45,6 +45,10 @@ pub fn forecast_cells(tab: BrowserTab, chapter: Str, bought: Int) -> List<Int> {
   numbers(tab, "{chapter} .triangle tbody tr:nth-child({bought + 1}) .coming")
 }
 
+pub fn check_rows(tab: BrowserTab, chapter: Str) -> List<Text> {
+  tab.texts(css("{chapter} .hindsight tbody tr"))
+}
+
 // The sales of 2027, as the stage's bars give them.
 pub fn sales_shown(tab: BrowserTab) -> List<Text> {
   List.filled_by(12, i => {

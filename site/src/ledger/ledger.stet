@@ -7,6 +7,7 @@ import ../rules/triangle { Triangle }
 import ../sales_controls { Shapes }
 import ../sketch
 import ./grid { Grid }
+import ./hindsight { Hindsight }
 import ./outlook { Outlook }
 import ./readings { Across, Down, Expected }
 
@@ -91,5 +92,6 @@ pub view Ledger() {
       </div>
     </div>
     <Outlook books={@books}/>
+    <Hindsight books={@books}/>
   </section>
 }
