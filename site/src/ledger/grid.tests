@@ -93,7 +93,7 @@ test "a month chosen by a forecast cell gives way to the worst headline when it 
 test "an incomplete month's reading lists its forecasts after its real returns" {
   tab = open_tab("/")
   tab.click("Bought in November 2027")
-  expect tab.texts(css("#across li")) == [
+  expect tab.texts(css(".across li")) == [
     "35 came back in November",
     "64 came back in December",
     "60 forecast for January",
@@ -106,7 +106,7 @@ test "a forecast of 0 is listed in both readings" {
   tab = open_with_sales(only_june)
   tab.type("Date of the books", "14")
   tab.click("Bought in June 2027")
-  expect tab.texts(css("#across li")).last() == "0 forecast for October"
+  expect tab.texts(css(".across li")).last() == "0 forecast for October"
   tab.click("Expected back in October 2027")
   expect tab.texts(css(".expected li")) == ["0 of the 50 sold in June"]
 }

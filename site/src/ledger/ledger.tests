@@ -28,7 +28,7 @@ test "at the end of 2026, the triangle has these rows and columns" {
     "Sold 300 420 590 830 1,160 1,620",
     "Headline 2% 4% 5% 8% 8% 8%",
   ]
-  expect tab.texts(css("#agreement")) == ["Rows total 342. Columns total 342."]
+  expect tab.texts(css(".agreement")) == ["Rows total 342. Columns total 342."]
 
   // September has one month still to run, October two, November three and December four.
   expect tab.count(css(".triangle .coming")) == 10
@@ -61,41 +61,41 @@ test "on every date, the cells and both margins on the screen add up to the same
 
 test "the worst headline is explained first" {
   tab = open_tab("/")
-  expect tab.texts(css("#down h3")) == ["↓ Sent back in September 2027"]
+  expect tab.texts(css(".down h3")) == ["↓ Sent back in September 2027"]
   expect tab.texts(css(".division")) == ["459 ÷ 2,100 = 21.9%", "286 ÷ 2,100 = 13.6%"]
   expect numbers(tab, ".triangle .cell.in-column:not(.zero)") == [15, 216, 105, 86, 37]
-  expect tab.texts(css("#down li"))[1] == "216 of the 4,100 sold in June"
-  expect tab.has_text(css("#down"), "looks too high")
-  expect tab.has_text(css("#across"), "Incomplete. The last trial has 8 nights to run")
+  expect tab.texts(css(".down li"))[1] == "216 of the 4,100 sold in June"
+  expect tab.has_text(css(".down"), "looks too high")
+  expect tab.has_text(css(".across"), "Incomplete. The last trial has 8 nights to run")
 }
 
 test "the worst headline can be the very last one" {
   tab = open_with_sales(List.filled(11, 2000) + [50])
-  expect tab.texts(css("#down h3")) == ["↓ Sent back in December 2027"]
+  expect tab.texts(css(".down h3")) == ["↓ Sent back in December 2027"]
 }
 
 test "a month can be chosen by its row, its column or a cell" {
   tab = open_tab("/")
   tab.click("Bought in February 2027")
   expect tab.texts(css(".division")) == ["222 ÷ 2,900 = 7.7%", "406 ÷ 2,900 = 14.0%"]
-  expect numbers(tab, "#across li b") == [50, 97, 87, 159, 13]
-  expect tab.texts(css("#across li"))[3] == "159 came back in May"
+  expect numbers(tab, ".across li b") == [50, 97, 87, 159, 13]
+  expect tab.texts(css(".across li"))[3] == "159 came back in May"
   expect tab.attribute(css(".in-row .cell", text: "159"), "data-tip")
     == "159 bought in February came back in May"
-  expect tab.has_text(css("#down"), "looks too low") and tab.has_text(css("#across"), "true rate")
+  expect tab.has_text(css(".down"), "looks too low") and tab.has_text(css(".across"), "true rate")
   tab.click("Sent back in June 2027")
-  expect tab.has_text(css("#down"), "about right")
+  expect tab.has_text(css(".down"), "about right")
   tab.click(css(".cell", text: "189"))
-  expect tab.texts(css("#down h3")) == ["↓ Sent back in June 2027"]
+  expect tab.texts(css(".down h3")) == ["↓ Sent back in June 2027"]
   tab.click(css(".cell", text: "180"))
-  expect tab.texts(css("#down h3")) == ["↓ Sent back in October 2027"]
+  expect tab.texts(css(".down h3")) == ["↓ Sent back in October 2027"]
 }
 
 test "going back to before the chosen month explains one that has happened" {
   tab = open_tab("/")
   tab.click("Bought in November 2027")
   tab.type("Date of the books", "1")
-  expect tab.texts(css("#down h3")) == ["↓ Sent back in August 2026"]
+  expect tab.texts(css(".down h3")) == ["↓ Sent back in August 2026"]
   expect tab.is_disabled("Bought in November 2027")
 }
 
@@ -139,7 +139,7 @@ test "on every date, each figure and mark in the triangle is the plain model's" 
     expect rows == List.filled_by(18, bought => expected_row(known, coming, bought))
     expect tab.texts(css(".triangle tfoot tr")) == expected_margins(known, coming)
     total = known.months().sum(month => known.row_total(month)).with_commas()
-    expect tab.texts(css("#agreement")) == ["Rows total {total}. Columns total {total}."]
+    expect tab.texts(css(".agreement")) == ["Rows total {total}. Columns total {total}."]
     expect tab.texts(css(".agreement-to-come")).first() == model.total_of(coming).map(count => {
       "Still to come: rows total {count.with_commas()}. Columns total {count.with_commas()}."
     })
@@ -149,7 +149,7 @@ test "on every date, each figure and mark in the triangle is the plain model's" 
     worst = known.months()
       .filter(month => known.sold[month] > 0)
       .max_by(month => F64(known.column_total(month)) / F64(known.sold[month]))
-    expect tab.texts(css("#down h3"))
+    expect tab.texts(css(".down h3"))
       == ["↓ Sent back in {model.name_of(worst else panic("July had sales"))}"]
 
     // A month's last trials end in the fourth month after it.
@@ -179,12 +179,12 @@ test "a chosen month is read both ways, and called incomplete, by the date on th
       sold = known.sold[month]
       expect tab.texts(css(".division"))
         == [division(known.column_total(month), sold), division(known.row_total(month), sold)]
-      expect numbers(tab, "#down li b")
+      expect numbers(tab, ".down li b")
         == known.months().map(bought => known.cell(bought, month)).filter(count => count > 0)
-      expect numbers(tab, "#across li b")
+      expect numbers(tab, ".across li b")
         == known.months().map(returned => known.cell(month, returned)).filter(count => count > 0)
           + known.coming().filter(it => it.bought == month).map(it => it.count)
-      expect tab.texts(css("#across .moral")).join("")
+      expect tab.texts(css(".across .moral")).join("")
         == if known.incomplete().has(month) {
           "Incomplete. The last trial has {known.nights_left(month)} nights to run, so this can still rise."
         } else if sold > 0 {

@@ -28,7 +28,7 @@ view Division(returns: Int, sales: Int) {
 }
 
 pub view Down(books: Books, month: Month) {
-  <section id="down" class="sheet">
+  <section class="down sheet">
     <h3 class="returns-ink">"↓ Sent back in {calendar.name_and_year(month)}"</h3>
     <Division returns={books.returned_in(month)} sales={books.cohorts[month].sold}/>
     <ul>
@@ -49,7 +49,7 @@ pub view Across(books: Books, month: Month, schedule: Schedule?) {
   live cohort = books.cohorts[month]
   live nights_left = calendar.last_trial_day(month) - books.today()
 
-  <section id="across" class="sheet">
+  <section class="across sheet">
     <h3>"→ Bought in {calendar.name_and_year(month)}"</h3>
     <Division returns={@cohort.returns.size} sales={@cohort.sold}/>
     <ul>
