@@ -5,10 +5,17 @@ with test_tabs
 test "the page fits a phone, a tablet and a laptop, even with absurd rates" {
   set_time_limit(120s)
   tab = open_tab("/?sales=5000-5000-5000-5000-50-0-5000-50-5000-5000-5000-50")
-  for width in [360, 390, 768, 900, 1280] {
+  tab.click("Spoil November")
+  tab.type("Share of the bad month that comes back", "40")
+  tab.type("Date of the race", "17")
+  tab.click("Open the books")
+  for width in [320, 360, 390, 768, 900, 1220, 1280] {
     tab.resize(width, 800)
     expect not tab.overflows_horizontally(css("html"))
-    expect not tab.overflows_horizontally(css(".triangle-sheet"))
+    for chapter in ["#ledger", "#race"] {
+      expect not tab.overflows_horizontally(css("{chapter} .triangle-sheet"))
+      expect not tab.overflows_horizontally(css("{chapter} .hindsight div:has(> table)"))
+    }
   }
 }
 

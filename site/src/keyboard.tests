@@ -68,17 +68,18 @@ fn expect_focus_in_view(tab: BrowserTab, height: Int) {
 }
 
 test "in a window of any shape, Tab and Shift+Tab keep to the page's order, with each stop in view" {
-  set_time_limit(240s)
+  set_time_limit(360s)
   (width, height) = each((320, 460), (390, 800), (844, 390), (1280, 800))
   tab = open_in_window(width, height)
 
-  // This brings out every button that the cards have.
+  // This brings out every button that the cards and the race have.
+  tab.press_in("Open the books", "enter")
   tab.press_in("It stays at 8%", "enter")
   tab.press_in(css("#step-sales button", text: "Level off"), "enter")
   tab.focus("Scroll to begin ↓")
   var stops = [focused(tab)].map(name => name), cards_drawn_from = List<Text>()
   while stops.last() != "Copy a link to these sales" {
-    expect stops.size < 100
+    expect stops.size < 130
     go_onward(tab)
     expect_focus_in_view(tab, height)
     if tab.count(css(".pad:focus")) == 0 {
@@ -167,12 +168,12 @@ fn bring_out_every_button(tab: BrowserTab) {
 }
 
 test "Enter on any button leaves the focus on it or in its card, and the page doesn't jump" {
-  set_time_limit(240s)
+  set_time_limit(360s)
   (width, height) = each((320, 460), (390, 800), (1280, 800))
   tab = open_in_window(width, height)
   bring_out_every_button(tab)
   var pressed = Set<Text>()
-  for _ in 0..100 {
+  for _ in 0..130 {
     if pressed.has("Copy a link to these sales") { break }
     tab.press("tab")
     wait(2s)
@@ -199,7 +200,13 @@ test "Enter on any button leaves the focus on it or in its card, and the page do
     }
   }
 
-  for name in ["Rub it out", "Bring those sales back", "Spoil May", "Copy a link to these sales"] {
+  for name in [
+    "Rub it out",
+    "Bring those sales back",
+    "Spoil May",
+    "Open the books",
+    "Copy a link to these sales",
+  ] {
     expect pressed.has(name)
   }
 

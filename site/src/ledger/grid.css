@@ -45,6 +45,10 @@ th.in-column, .in-row th, .headlines .in-column { color: var(--sheet); font-weig
 th.in-column, .headlines .in-column { background: var(--chosen) }
 .in-row th { background: var(--ink) }
 
+.spoiled { background: color-mix(in srgb, var(--bad) 12%, transparent) }
+.spoiled th { background: var(--bad); color: var(--sheet); font-weight: 700 }
+.spoiled th small { display: block; color: inherit; font-size: 0.8em; font-weight: 400; line-height: inherit }
+
 /* A narrow screen has room for the shape and the totals. The chosen month's cells are listed below it. */
 @media (max-width: 54rem) {
   table { font-size: min(0.6rem, 2.4vw); line-height: 0.95 }

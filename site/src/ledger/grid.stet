@@ -1,7 +1,7 @@
 // The triangle, as a heat map. Each margin divides its totals by the same sales.
 import ../rules/arrivals { Arrivals, Schedule }
 import ../rules/books { Books }
-import ../rules/calendar { ReturnMonth, month_count, return_month_count }
+import ../rules/calendar { Month, ReturnMonth, month_count, return_month_count }
 import ../rules/cohort { Cohort }
 import ../rules/measures
 import ../rules/rate { Rate }
@@ -16,6 +16,7 @@ pub view Grid(
   books: Books,
   triangle: Triangle,
   arrivals: Arrivals,
+  bad_month: Month?,
   chosen: ReturnMonth,
   on.choose: ReturnMonth,
 ) {
@@ -57,16 +58,18 @@ pub view Grid(
     <tbody>
       for bought in 0..month_count {
         is_chosen = bought == chosen and chosen <= books.month
-        <tr class.in-row={is_chosen}>
+        is_bad = bought == bad_month and bought <= books.month and books.cohorts[bought].sold > 0
+        <tr class.in-row={is_chosen} class.spoiled={is_bad}>
           <th scope="row" class="label">
             <button
               class="plain"
-              aria-label="Bought in {calendar.name_and_year(bought)}"
+              aria-label="Bought in {calendar.name_and_year(bought)}{if is_bad { ", the bad month" } else { "" }}"
               aria-pressed={is_chosen}
               disabled={bought > books.month}
               on.click={on.choose(bought)}
             >
               "{calendar.short_name(bought)} ’{calendar.year(bought) % 100}"
+              if is_bad { <small>" bad month"</small> }
             </button>
           </th>
           if books.cohorts.get(bought) is some(cohort) {

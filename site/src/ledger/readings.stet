@@ -27,7 +27,9 @@ view Division(returns: Int, sales: Int) {
   </p>
 }
 
-pub view Down(books: Books, month: Month) {
+pub view Down(books: Books, month: Month, bad_month: Month?) {
+  live spoiled = books.cohorts.first_where(it => it.month == bad_month)?.returned_in(month) else 0
+
   <section class="down sheet">
     <h3 class="returns-ink">"↓ Sent back in {calendar.name_and_year(month)}"</h3>
     <Division returns={books.returned_in(month)} sales={books.cohorts[month].sold}/>
@@ -41,7 +43,14 @@ pub view Down(books: Books, month: Month) {
         </li>
       }
     </ul>
-    <p class="moral">{judgment(measures.headline(books, month))}</p>
+    <p class="moral">
+      // The usual judgment supposes that every mattress is sound.
+      if @spoiled > 0 {
+        "The bad month accounts for {@spoiled} of these."
+      } else {
+        {judgment(measures.headline(books, month))}
+      }
+    </p>
   </section>
 }
 

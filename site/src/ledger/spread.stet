@@ -8,11 +8,13 @@ import ./grid { Grid }
 import ./readings { Across, Down, Expected }
 
 fn worst_month(books: Books, triangle: Triangle) -> Month {
-  worst = books.cohorts.max_by(it => Rate.of(triangle.by_return_month[it.month], it.sold)?.rank() else 0)
-  worst?.month else panic("the books have at least one month")
+  months = books.cohorts.map(cohort => cohort.month)
+  headlines = books.cohorts.map(it => Rate.of(triangle.by_return_month[it.month], it.sold))
+  months.max_by(month => headlines[month]?.rank() else 0)
+    else panic("the books have at least one month")
 }
 
-pub view Spread(books: Books, edit picked: ReturnMonth?) {
+pub view Spread(books: Books, edit picked: ReturnMonth?, bad_month: Month? = none) {
   live triangle = Triangle(books)
   live arrivals = Arrivals(books)
 
@@ -28,6 +30,7 @@ pub view Spread(books: Books, edit picked: ReturnMonth?) {
         books={books}
         triangle={@triangle}
         arrivals={@arrivals}
+        bad_month={bad_month}
         chosen={@chosen}
         on.choose={@picked = value}
       />
@@ -52,7 +55,7 @@ pub view Spread(books: Books, edit picked: ReturnMonth?) {
     </div>
     <div class="readings" aria-live="polite">
       if @chosen <= books.month {
-        <Down books={books} month={@chosen}/>
+        <Down books={books} month={@chosen} bad_month={bad_month}/>
         <Across books={books} month={@chosen} schedule={@arrivals.row(@chosen)}/>
       } else {
         <Expected books={books} arrivals={@arrivals} month={@chosen}/>

@@ -1,4 +1,5 @@
 // The bad month that the reader has slipped in, and how far the year has been played.
+import ../rules/books { Books }
 import ../rules/calendar { FutureMonth, Month, last_month }
 import ../rules/company { BadMonth, Company }
 import ../rules/measures { Measure, Trace }
@@ -19,6 +20,7 @@ pub live bad: BadMonth? = if @month is some(month) {
 }
 
 pub live company = Company(sketch.plan, @bad)
+pub live books = Books(@company, @viewed)
 
 live without = Measure.all.map(measure => measure.readings(sketch.company))
 

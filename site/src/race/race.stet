@@ -2,7 +2,6 @@
 import ../charts/plot { MonthAxis }
 import ../charts/sales_chart { SalesChart }
 import ../date_slider { DateSlider }
-import ../rules/books { Books }
 import ../rules/calendar { first_future_month, month_count }
 import ../rules/company
 import ../rules/measures { alarm_percent }
@@ -12,6 +11,7 @@ import ../sketch
 import ./batch
 import ./commentary
 import ./lane { BadBand, Lane }
+import ./open_books { OpenBooks }
 
 table describe(fault: Fault) -> (Str, Str) {
   :hard_foam    => ("Hard foam", "Buyers can feel it from the first night.")
@@ -37,6 +37,7 @@ pub view Race() {
         <Result/>
       </div>
       <Track/>
+      <OpenBooks/>
     </div>
   </section>
 }
@@ -135,7 +136,7 @@ view Track() {
         <b class="sales-ink">"Mattresses sold"</b>
         <small><i class="swatch striped sales-ink"></i>"Incomplete: trials still running"</small>
       </figcaption>
-      <SalesChart plan={sketch.plan} books={Books(batch.company, batch.viewed)}>
+      <SalesChart plan={sketch.plan} books={batch.books}>
         if batch.month is some(month) { <BadBand month={month}/> }
         // These repeat the month buttons for a pointer, so screen readers needn't hear of them.
         for month in first_future_month..month_count {
