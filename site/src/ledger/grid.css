@@ -8,7 +8,7 @@ button:disabled { opacity: 0.4; cursor: default }
 .titles th { text-align: left }
 .label { width: 7%; padding-right: 0.5rem; text-align: right }
 .month { width: 3.3% }
-.month button { padding-block: 0.2rem }
+.month button { padding-block: 0.2rem; white-space: nowrap }
 .month small { display: block; margin-top: 0.1rem; color: inherit; font-size: 0.85em; line-height: inherit }
 .total, .to-come, .sold { width: 4%; padding-right: 0.3rem; text-align: right }
 .rate { padding-left: 0.6rem; text-align: left }
@@ -18,6 +18,7 @@ td.to-come, .totals-to-come td { color: var(--forecast); font-style: italic; fon
 td.sold, .sales td { color: var(--sales) }
 .sales td { font-size: 0.8em; font-weight: 400 }
 .headlines td { font-weight: 700 }
+tfoot span { padding-inline: 1.5px }
 .totals > * { border-top: 1px solid var(--soft-ink) }
 .total { border-left: 1px solid var(--soft-ink) }
 .incomplete { color: var(--soft-ink) }
@@ -42,19 +43,23 @@ table { --chosen: var(--returns) }
 .in-column, .in-row > * { box-shadow: var(--column, 0 0 transparent), var(--row, 0 0 transparent) }
 :is(.cell, .coming).in-column, .in-row :is(.cell, .coming, td.open) { border: 0 }
 th.in-column, .in-row th, .headlines .in-column { color: var(--sheet); font-weight: 700 }
-th.in-column, .headlines .in-column { background: var(--chosen) }
+th.in-column, table:not(.looking-ahead) .headlines .in-column { background: var(--chosen) }
 .in-row th { background: var(--ink) }
 
 .spoiled { background: color-mix(in srgb, var(--bad) 12%, transparent) }
 .spoiled th { background: var(--bad); color: var(--sheet); font-weight: 700 }
 .spoiled th small { display: block; color: inherit; font-size: 0.8em; font-weight: 400; line-height: inherit }
 
+@media (max-width: 62rem) {
+  table { font-size: 0.67rem }
+}
+
 /* A narrow screen has room for the shape and the totals. The chosen month's cells are listed below it. */
 @media (max-width: 54rem) {
   table { font-size: min(0.6rem, 2.4vw); line-height: 0.95 }
   th, td { height: 1.15rem }
   .cell span, .coming span { font-size: 0 }
-  .month button, tfoot span { display: inline-block; width: 0.95em; height: auto; padding: 0.2rem 0; vertical-align: middle; writing-mode: vertical-rl; text-orientation: sideways }
+  .month button, tfoot span { display: inline-block; width: auto; height: auto; padding: 0.2rem 0; vertical-align: middle; writing-mode: vertical-rl; text-orientation: sideways }
   .label { padding-right: 0.2rem; white-space: normal }
   tbody .label { white-space: nowrap }
   .month small { display: inline; margin: 0 }

@@ -118,3 +118,13 @@ test "in a window 390 wide, April 2028 can be chosen" {
   expect tab.texts(css(".expected .sum")) == ["10 forecast"]
   for box in ["html", ".triangle-sheet"] { expect not tab.overflows_horizontally(css(box)) }
 }
+
+test "on a phone, each column's year is in its own head" {
+  tab = open_tab("/")
+  tab.resize(390, 800)
+  years = tab.bounding_boxes(css(".triangle .month small"))
+  expect years.size == 22
+  for month, head in tab.bounding_boxes(css(".triangle .month")) {
+    expect head.x < years[month].x + years[month].width / 2.0 < head.x + head.width
+  }
+}

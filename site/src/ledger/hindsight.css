@@ -1,4 +1,4 @@
-section { display: grid; grid-template-columns: minmax(0, 1fr); gap: 0.5rem; padding: 1rem 1.1rem }
+section { display: grid; grid-template-columns: minmax(0, 1fr); gap: 0.5rem; max-width: 44rem; padding: 1rem 1.1rem }
 h3 { margin: 0; font-size: 1.1rem }
 p { margin: 0; color: var(--soft-ink); font-size: 0.85rem }
 

@@ -1,4 +1,4 @@
-.spread { display: grid; grid-template-columns: minmax(0, 1fr) 19rem; gap: 1rem }
+.spread { display: grid; grid-template-columns: minmax(0, 1fr) 17.5rem; gap: 1rem }
 .triangle-sheet { padding: 0.7rem 1rem }
 .readings { display: grid; grid-auto-rows: 1fr; gap: 1rem }
 
