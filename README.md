@@ -2,7 +2,7 @@
 
 A web page about why a hundred-night trial makes a mattress company's return rate look low while it grows, and alarming when it stops.
 
-Scroll down. You draw next year's sales and predict the rate, by dragging or with the arrow keys. Then each month's buyers send their mattresses back as you scroll. A triangle of purchase month against return month shows why the headline moved, and a slider opens the books on any month's end. Last, you spoil one month's mattresses and see which of three measures notices first. Your sales are kept in the page's address, so you can share them, and Back undoes a change to them.
+Scroll down. You draw next year's sales and predict the rate, by dragging or with the arrow keys. Then each month's buyers send their mattresses back as you scroll. A triangle of purchase month against return month shows why the headline moved, and a slider opens the books on any month's end. Forecasts fill in the rest of the triangle, and are checked a month later. Last, you spoil one month's mattresses, see which of three measures notices first, and can open that company's books to see why. Your sales are kept in the page's address, so you can share them, and Back undoes a change to them.
 
     stet run --watch                    # serves it at http://127.0.0.1:8080
     stet prove --thorough               # proves the claims
@@ -20,21 +20,25 @@ These are proved for every sketch, bad month and date.
 - **A month is incomplete exactly when one of its trials is still running.** Each month with sales is listed once, as incomplete or as finished. Once the books call it complete, they have every return that it will ever get, and it stays complete.
 - **Forecasts use only what had happened by the date being viewed.** The books for a date hold every return up to it and none after. Two companies with the same past get the same forecasts, whatever their futures, so redrawing or spoiling a later month changes nothing.
 - **Each incomplete month has a forecast,** as soon as any month has finished. It starts from that month's returns so far, and never expects fewer, or more than were sold. The counts of returns by night, which are there for it to learn from, cover all the finished months and no others.
+- **A row's forecast cells are whole, never negative, and add up exactly to its "Still to come".** Their totals by row and by column agree exactly. Each month that has a forecast has such cells, from the month after the books' date to the one in which its last trial ends, and nothing after that date can change them. How the total is shared among them is only tested.
+- **What the check says was expected is exactly what the triangle had a month earlier,** with one line for each row that had a forecast then. What came, and what's left out, are cells of this month's column.
+- **The headline chart's top is the smallest multiple of 10, from 30% to 100%, that holds the headlines it's given,** or 100% if none does. That it's given just those revealed so far is only tested.
 - **Each reading in the race comes from its own month's books,** so nothing that happens later can change it. No incomplete month has a worse forecast than the one that's reported.
 - **A measure wins when it has noticed by the date being viewed, and no other noticed earlier.** None notices a bad month before it's sold, or weak springs until some have been slept on for over sixty nights.
 - **No reading that rings is written as "18.0%".** One that would be is written as "just over 18%", and every other as its usual figure. That the lanes use these words is only tested.
 - **Every sound month's true rate is 14%,** to the nearest mattress, however sales go. The bad month's is the share that the reader chose, and it changes no other month's returns.
 - **A bad month only adds returns.** Whoever would have sent a sound mattress back still does, on the same day.
 - **A prediction is only ever scored against the sales that it's kept with,** and has no score while any others show. The miss that's quoted is one of its own months, on those sales. A blank prediction has no sales.
-- **Working out the books, the triangle, the forecasts, the readings and the winners always finishes,** without a panic.
+- **Working out the books, the triangle, the forecasts and their cells, the check, the readings and the winners always finishes,** without a panic.
 
 ### Where the proofs stop
 
 They cover site/src/rules/, and say nothing of what a view draws, or of which date, sales and readings it passes to the rules. They count days by the page's own table of months. These are only tested:
 
-- that the page shows those figures, marks the incomplete months and the winners, and keeps to the date on its slider. The triangle, the forecasts, the stage and the race are compared with a plain model on every date, for one awkward year of sales. The ledger and the race must also read the same when later sales are changed.
-- that the table of months matches the real calendar, for all eighteen
-- how the forecast uses those counts, and that each of the race's three measures is given its own formula. These are compared with the same model, which is in rules/model.tests.
+- that the page shows those figures, marks the incomplete months and the winners, and keeps to the date on its slider. The triangle, the forecasts, the check, the stage and the race are compared with a plain model on every date, for one awkward year of sales. The ledger and the race must also read the same when later sales are changed.
+- that the table of months matches the real calendar, for all twenty-two
+- how the forecast uses those counts, how it's split among the coming months, and that each of the race's three measures is given its own formula. These are compared with the same model, which is in rules/model.tests.
+- choosing a coming month, and that the race's books follow its date and its bad month while the chapters above don't
 - the forecast's accuracy, and the nights on which mattresses come back
 - that drawing a prediction keeps it with the sales then showing, and the arithmetic of its score. Both are compared with a plain model, through random strokes, shapes, Back and reloads.
 - that Tab and Enter reach each chart that you draw on, and that every stop of Tab and Shift+Tab is in view, in windows of four shapes
@@ -56,7 +60,7 @@ The brief leaves these open, and the owner has settled some of them.
 - A cell is blank once its row's trials ended in an earlier month. A month with no sales keeps its zeros for as long as a trial could have run, so the band has no gap.
 - A coming month is chosen by its column's head, which is a stop for Tab, or by one of its cells. A chosen month with neither books nor forecast cells gives way to the worst headline, until it has either again.
 - "How last month's forecast did" expects exactly what the triangle showed a month earlier. It leaves out the month's own buyers, and says so whenever it has any lines.
-- The race's books start hidden, and have their own chosen month, which they keep while they're hidden. Their button always reads "Open the books". They mark the bad month once some of it has been sold. If a column has any of its returns, the reading says how many, and doesn't call the headline too high, too low or about right, since that verdict supposes a true rate of 14%.
+- The race's books start hidden, and have their own chosen month, which they keep while they're hidden. Their button always reads "Open the books", and on a narrow screen it comes after the race's settings. They mark the bad month once some of it has been sold. If a column has any of its returns, the reading says how many, and doesn't call the headline too high, too low or about right, since that verdict supposes a true rate of 14%.
 - The top of the story's headline chart is the smallest multiple of 10 that holds the exact headlines so far, from 30% to 100%. A prediction is always made on a scale of 30%, and is then shown on the chart's.
 - The forecast table has a warning under it while it lists a month with fewer than 500 sales, since a month of 50 can be forecast at 10% and end at 14%. August 2026 is such a month.
 - The alarm goes by the exact rate, so 18.02% rings and exactly 18% doesn't. Only the race says "just over 18%". The other chapters round it to 18.0%.
@@ -69,6 +73,6 @@ The brief leaves these open, and the owner has settled some of them.
 
 ## The code
 
-In site/src/, rules/ has the model and its claims, with no vars or views. Read cohort.stet, books.stet, triangle.stet, forecast.stet and measures.stet in that order. story/, ledger/ and race/ are the three chapters, charts/ has what they draw with, sketch.stet holds what the reader has drawn, and story/focus.stet keeps the keyboard's place.
+In site/src/, rules/ has the model and its claims, with no vars or views. Read cohort.stet, books.stet, triangle.stet, forecast.stet, arrivals.stet, check.stet and measures.stet in that order. story/, ledger/ and race/ are the three chapters, and the race borrows the ledger's spread.stet and hindsight.stet. charts/ has what they draw with, sketch.stet holds what the reader has drawn, and story/focus.stet keeps the keyboard's place.
 
-The page uses Stet's look, tooltips and toasts, and extra/data_table for the forecasts. The triangle is a plain `<table>`, since it's a heat map with totals along two edges and an outlined column, and must not be sorted or turned into cards. The tabs widget wasn't used for the shapes of sales, because they set a value and have no panels.
+The page uses Stet's look, tooltips and toasts, and extra/data_table for the forecasts and their check. The triangle is a plain `<table>`, since it's a heat map with totals along two edges and an outlined column, and must not be sorted or turned into cards. The tabs widget wasn't used for the shapes of sales, because they set a value and have no panels.
