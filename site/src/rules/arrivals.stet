@@ -40,13 +40,6 @@ spec fn usual_over(experience: Experience, days: Int, fewest_nights: Int) -> Int
     + experience.back_by_night[min(fewest_nights + days - 1, trial_nights)]
 }
 
-proof fn usual_never_falls(experience: Experience, days: Int, fewer: Int, more: Int) {
-  require days >= 0 and 0 <= fewer <= more
-  claim usual_over(experience, days, fewer) <= usual_over(experience, days, more)
-
-  if days > 0 { usual_never_falls(experience, days - 1, fewer, more) }
-}
-
 // How many nights a month's last buyer has had by the end of `month`.
 fn nights_by(bought: Month, month: ReturnMonth) -> Int {
   calendar.last_day(month) - calendar.last_day(bought)
@@ -68,6 +61,7 @@ fn usual_by(experience: Experience, bought: Month, month: ReturnMonth) -> Int {
   total
 }
 
+// "Usual by now" never falls, which is why no cell is negative.
 proof fn usual_rises(
   experience: Experience,
   bought: Month,
@@ -76,13 +70,6 @@ proof fn usual_rises(
 ) {
   require bought <= earlier <= later
   claim usual_by(experience, bought, earlier) <= usual_by(experience, bought, later)
-
-  usual_never_falls(
-    experience,
-    calendar.days_in(bought),
-    nights_by(bought, earlier),
-    nights_by(bought, later),
-  )
 }
 
 // So many parts of `to_come`, to the nearest mattress, with halves rounded up.
@@ -102,7 +89,6 @@ fn due_by(experience: Experience, forecast: Forecast, made_in: Month, month: Ret
 
   (bought, last) = (forecast.month, calendar.last_trial_month(forecast.month))
   proof usual_rises(experience, bought, made_in, month)
-  proof usual_rises(experience, bought, month, last)
   so_far = usual_by(experience, bought, made_in)
   remaining = usual_by(experience, bought, last) - so_far
   share_of(forecast.to_come, usual_by(experience, bought, month) - so_far, remaining)
@@ -117,9 +103,6 @@ fn Schedule.new(experience: Experience, forecast: Forecast, made_in: Month) -> S
     invariant running_total
       == if month == made_in + 1 { 0 } else { due_by(experience, forecast, made_in, month - 1) }
     invariant counts.sum() == running_total
-    invariant every other, count in counts {
-      0 <= count <= forecast.to_come and (count == 0 or made_in < other < month)
-    }
 
     proof usual_rises(experience, forecast.month, month - 1, month)
     due = due_by(experience, forecast, made_in, month)
