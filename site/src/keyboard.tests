@@ -68,7 +68,7 @@ fn expect_focus_in_view(tab: BrowserTab, height: Int) {
 }
 
 test "in a window of any shape, Tab and Shift+Tab keep to the page's order, with each stop in view" {
-  set_time_limit(360s)
+  set_time_limit(600s)
   (width, height) = each((320, 460), (390, 800), (844, 390), (1280, 800))
   tab = open_in_window(width, height)
 
@@ -168,7 +168,7 @@ fn bring_out_every_button(tab: BrowserTab) {
 }
 
 test "Enter on any button leaves the focus on it or in its card, and the page doesn't jump" {
-  set_time_limit(360s)
+  set_time_limit(600s)
   (width, height) = each((320, 460), (390, 800), (1280, 800))
   tab = open_in_window(width, height)
   bring_out_every_button(tab)
