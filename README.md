@@ -2,7 +2,7 @@
 
 A web page about why a hundred-night trial makes a mattress company's return rate look low while it grows, and alarming when it stops.
 
-Scroll down. You draw next year's sales and predict the rate, by dragging or with the arrow keys. Then each month's buyers send their mattresses back as you scroll. A triangle of purchase month against return month shows why the headline moved, and a slider opens the books on any month's end. Forecasts fill in the rest of the triangle, and are checked a month later. Last, you spoil one month's mattresses, see which of three measures notices first, and can open that company's books to see why. Your sales are kept in the page's address, so you can share them, and Back undoes a change to them.
+Scroll down. You draw next year's sales and predict the rate, by dragging or with the arrow keys. Then each month's buyers send their mattresses back as you scroll. A triangle of purchase month against return month shows why the headline moved, a slider opens the books on any month's end, and a switch shows just the last six months. Forecasts fill in the rest of the triangle, and are checked a month later. Last, you spoil one month's mattresses, see which of three measures notices first, and can open that company's books to see why. Your sales are kept in the page's address, so you can share them, and Back undoes a change to them.
 
     stet run --watch                    # serves it at http://127.0.0.1:8080
     stet prove --thorough               # proves the claims
@@ -10,6 +10,10 @@ Scroll down. You draw next year's sales and predict the rate, by dragging or wit
     stet release                        # writes the site to site/dist
 
 It's written in Stet, and has no server. Stet's pages are experimental, and this one has only been tried in Chromium.
+
+## A question for the owner
+
+**Is the "Earlier" row what you want under "Last six months"?** The ticket drops the older rows, keeps each column's total, and adds up the totals on screen. But the first four columns usually hold returns from those older rows, so the lines beneath would give two different totals, and the brief says that they agree exactly. The brief's rule is kept: whenever older months have returns in the columns shown, one more row, "Earlier", gathers them and is counted with the rows. Otherwise there's no such row, as in all of the ticket's cases.
 
 ## The rules that it keeps
 
@@ -59,8 +63,12 @@ The brief leaves these open, and the owner has settled some of them.
 - A forecast of 0 is still a forecast: it's listed in the readings, and its month can be chosen. A row or a column without forecast cells has no total to come. The other totals, the rates and the headlines count only real returns.
 - A cell is blank once its row's trials ended in an earlier month. A month with no sales keeps its zeros for as long as a trial could have run, so the band has no gap.
 - A coming month is chosen by its column's head, which is a stop for Tab, or by one of its cells. A chosen month with neither books nor forecast cells gives way to the worst headline, until it has either again.
+- "Last six months" shows the rows and columns of the six months that end on the books' date, or on December 31, 2026 if that's later, and the four columns after those. It changes no figure or mark of a month that's shown, and the lines beneath add up the totals on screen. Each triangle has its own switch, which starts off, and isn't kept by a link or a reload.
+- The "Earlier" row has just the older months' returns that came in the columns shown, and their total. It isn't a month, so it has no sales, rate or marks, and can't be chosen, though its cells choose their columns.
+- A chosen month that the switch hides gives way to the worst headline among those shown, or to the month being viewed if none has a headline. It's chosen again once it's shown, unless another has been chosen since.
+- In a window 390 wide, the switch makes each month's column at least 20 pixels wide, with its figures showing.
 - "How last month's forecast did" expects exactly what the triangle showed a month earlier. It leaves out the month's own buyers, and says so whenever it has any lines.
-- The race's books start hidden, and have their own chosen month, which they keep while they're hidden. Their button always reads "Open the books", and on a narrow screen it comes after the race's settings. They mark the bad month once some of it has been sold. If a column has any of its returns, the reading says how many, and doesn't call the headline too high, too low or about right, since that verdict supposes a true rate of 14%.
+- The race's books start hidden, and have their own chosen month and switch, which they keep while they're hidden. Their button always reads "Open the books", and on a narrow screen it comes after the race's settings. They mark the bad month once some of it has been sold. If a column has any of its returns, the reading says how many "were bought in the bad month", since some would have come back anyway. It doesn't call the headline too high, too low or about right, since that verdict supposes a true rate of 14%.
 - The top of the story's headline chart is the smallest multiple of 10 that holds the exact headlines so far, from 30% to 100%. A prediction is always made on a scale of 30%, and is then shown on the chart's.
 - The forecast table has a warning under it while it lists a month with fewer than 500 sales, since a month of 50 can be forecast at 10% and end at 14%. August 2026 is such a month.
 - The alarm goes by the exact rate, so 18.02% rings and exactly 18% doesn't. Only the race says "just over 18%". The other chapters round it to 18.0%.
