@@ -10,6 +10,9 @@ pub const ragged: Plan = [5000, 0, 50, 3000, 0, 0, 0, 0, 4000, 50, 0, 1500]
 // On September 30, June is the only incomplete month, and has nothing left to come.
 pub const only_june: Plan = [0, 0, 0, 0, 0, 50, 0, 0, 0, 0, 0, 0]
 
+// Sales all but stop for the first half of 2027, and then come back.
+pub const relaunch: Plan = [50, 0, 0, 0, 0, 0, 2000, 3000, 4000, 3000, 2000, 2000]
+
 // The same sales up to the end of `viewed`, and different ones in every later month.
 pub fn with_another_future(plan: Plan, viewed: Int) -> Plan {
   List.filled_by(12, i => if i + 6 <= viewed { plan[i] } else { (plan[i] + 2500) % 5000 })

@@ -46,7 +46,7 @@ pub view Down(books: Books, month: Month, bad_month: Month?) {
     <p class="moral">
       // The usual judgment supposes that every mattress is sound.
       if @spoiled > 0 {
-        "The bad month accounts for {@spoiled} of these."
+        "{@spoiled} of these {if @spoiled == 1 { "was" } else { "were" }} bought in the bad month."
       } else {
         {judgment(measures.headline(books, month))}
       }

@@ -1,6 +1,6 @@
 // The forecasts here are the owner's figures.
 import test_tabs { BrowserTab, css, open_tab, wait }
-import ../helpers { check_rows, forecast_cells, numbers, only_june, open_with_sales }
+import ../helpers { check_rows, forecast_cells, numbers, only_june, open_with_sales, relaunch }
 
 with test_tabs
 
@@ -93,7 +93,25 @@ test "a bad month that sells nothing isn't marked" {
 
 test "a column that has the bad month's returns isn't put down to sales" {
   tab = open_on_bad_may("Hard foam")
-  expect tab.texts(css("#race .down .moral")) == ["The bad month accounts for 202 of these."]
+  expect tab.texts(css("#race .down .moral")) == ["202 of these were bought in the bad month."]
   choose(tab, "#race", "Bought in April 2027")
   expect tab.has_text(css("#race .down .moral"), "looks too low")
+}
+
+test "July's reading says how many of its returns were bought in a bad May" {
+  tab = open_on_bad_may("Weak springs")
+  tab.type("Date of the race", "12")
+  expect reading(tab, "#race") == "↓ Sent back in July 2027"
+  expect tab.texts(css("#race .down .division")) == ["879 ÷ 3,400 = 25.9%"]
+  expect tab.texts(css("#race .down .moral")) == ["436 of these were bought in the bad month."]
+}
+
+test "a single return \"was\" bought in the bad month" {
+  tab = open_with_sales(relaunch)
+  tab.click("Spoil January")
+  tab.type("Date of the race", "{may}")
+  tab.click("Open the books")
+  choose(tab, "#race", "Sent back in May 2027")
+  expect tab.texts(css("#race .down li")) == ["1 of the 50 sold in January"]
+  expect tab.texts(css("#race .down .moral")) == ["1 of these was bought in the bad month."]
 }
