@@ -1,8 +1,9 @@
 // The triangle, as a heat map. Each margin divides its totals by the same sales.
 import ../rules/arrivals { Arrivals, Schedule }
 import ../rules/books { Books }
-import ../rules/calendar { Month, ReturnMonth, month_count, return_month_count }
+import ../rules/calendar { Month, ReturnMonth, return_month_count }
 import ../rules/cohort { Cohort }
+import ../rules/excerpt { Excerpt }
 import ../rules/measures
 import ../rules/rate { Rate }
 import ../rules/triangle { Triangle }
@@ -16,6 +17,7 @@ pub view Grid(
   books: Books,
   triangle: Triangle,
   arrivals: Arrivals,
+  shown: Excerpt,
   bad_month: Month?,
   chosen: ReturnMonth,
   on.choose: ReturnMonth,
@@ -28,12 +30,12 @@ pub view Grid(
     <thead>
       <tr class="titles">
         <td></td>
-        <th colspan={return_month_count} scope="colgroup">"Sent back in →"</th>
+        <th colspan={shown.last_column() + 1 - shown.first} scope="colgroup">"Sent back in →"</th>
         <td colspan="4"></td>
       </tr>
       <tr>
         <th class="label" scope="col">"Bought in ↓"</th>
-        for month in 0..return_month_count {
+        for month in shown.first..=shown.last_column() {
           is_coming = arrivals.expected_in(month) is not none
           <th scope="col" class="month" class.in-column={month == chosen}>
             // The rows' buttons choose the months in the books, so Tab stops only on coming ones.
@@ -56,7 +58,7 @@ pub view Grid(
       </tr>
     </thead>
     <tbody>
-      for bought in 0..month_count {
+      for bought in shown.first..=shown.last_row {
         is_chosen = bought == chosen and chosen <= books.month
         is_bad = bought == bad_month and bought <= books.month and books.cohorts[bought].sold > 0
         <tr class.in-row={is_chosen} class.spoiled={is_bad}>
@@ -78,17 +80,26 @@ pub view Grid(
               triangle={triangle}
               schedule={arrivals.row(bought)}
               is_incomplete={cohort.is_incomplete(books.today())}
+              shown={shown}
               chosen={chosen}
               on.choose={on.choose(value)}
             />
           } else {
-            for month in 0..return_month_count { <td class.in-column={month == chosen}></td> }
+            for month in shown.first..=shown.last_column() {
+              <td class.in-column={month == chosen}></td>
+            }
             <td colspan="4"></td>
           }
         </tr>
       }
     </tbody>
-    <ColumnTotals books={books} triangle={triangle} arrivals={arrivals} chosen={chosen}/>
+    <ColumnTotals
+      books={books}
+      triangle={triangle}
+      arrivals={arrivals}
+      shown={shown}
+      chosen={chosen}
+    />
   </table>
 }
 
@@ -97,12 +108,13 @@ view Row(
   triangle: Triangle,
   schedule: Schedule?,
   is_incomplete: Bool,
+  shown: Excerpt,
   chosen: ReturnMonth,
   on.choose: ReturnMonth,
 ) {
   live total = triangle.by_purchase_month[cohort.month]
 
-  for month in 0..return_month_count {
+  for month in shown.first..=shown.last_column() {
     has_trials = cohort.month <= month <= calendar.last_trial_month(cohort.month)
     if has_trials and triangle.cells[cohort.month].get(month) is some(count) {
       <td
@@ -145,31 +157,41 @@ view Row(
 
 fn figure(total: Int?) -> Text { total.map(count => "{count}") else "" }
 
-view ColumnTotals(books: Books, triangle: Triangle, arrivals: Arrivals, chosen: ReturnMonth) {
+view ColumnTotals(
+  books: Books,
+  triangle: Triangle,
+  arrivals: Arrivals,
+  shown: Excerpt,
+  chosen: ReturnMonth,
+) {
   live headlines = books.cohorts.map(cohort => measures.headline(books, cohort.month))
 
   <tfoot>
     <Margin
       class="totals"
       label="Back"
+      shown={shown}
       chosen={chosen}
       texts={triangle.by_return_month.map(total => "{total}")}
     />
     <Margin
       class="totals-to-come"
       label="To come"
+      shown={shown}
       chosen={chosen}
       texts={List.filled_by(return_month_count, month => figure(arrivals.expected_in(month)))}
     />
     <Margin
       class="sales"
       label="Sold"
+      shown={shown}
       chosen={chosen}
       texts={books.cohorts.map(cohort => cohort.sold.with_commas())}
     />
     <Margin
       class="headlines"
       label="Headline"
+      shown={shown}
       chosen={chosen}
       texts={@headlines.map(whole_percent)}
     />
@@ -181,10 +203,10 @@ fn whole_percent(reading: Rate?) -> Text {
   "{rate.percent().round().to_fixed(0)}%"
 }
 
-view Margin(label: Str, texts: [Text], chosen: ReturnMonth, ...tr) {
+view Margin(label: Str, texts: [Text], shown: Excerpt, chosen: ReturnMonth, ...tr) {
   <tr ...>
     <th scope="row" class="label">{label}</th>
-    for month in 0..return_month_count {
+    for month in shown.first..=shown.last_column() {
       <td class.in-column={month == chosen}><span>{texts.get(month) else ""}</span></td>
     }
     <td colspan="4"></td>

@@ -2,27 +2,16 @@
 import ../rules/arrivals { Arrivals }
 import ../rules/books { Books }
 import ../rules/calendar { Month, ReturnMonth }
-import ../rules/rate { Rate }
+import ../rules/excerpt { Excerpt }
 import ../rules/triangle { Triangle }
 import ./grid { Grid }
 import ./readings { Across, Down, Expected }
 
-fn worst_month(books: Books, triangle: Triangle) -> Month {
-  months = books.cohorts.map(cohort => cohort.month)
-  headlines = books.cohorts.map(it => Rate.of(triangle.by_return_month[it.month], it.sold))
-  months.max_by(month => headlines[month]?.rank() else 0)
-    else panic("the books have at least one month")
-}
-
 pub view Spread(books: Books, edit picked: ReturnMonth?, bad_month: Month? = none) {
   live triangle = Triangle(books)
   live arrivals = Arrivals(books)
-
-  // Until the reader picks a month that can be read, the worst headline so far is explained.
-  live chosen: ReturnMonth = match @picked {
-    some(month) if month <= books.month or @arrivals.expected_in(month) is not none => month
-    else => worst_month(books, @triangle)
-  }
+  live shown = Excerpt(books.month, false)
+  live chosen = @shown.chosen(books, @triangle, @arrivals, @picked)
 
   <div class="spread">
     <div class="sheet triangle-sheet">
@@ -30,6 +19,7 @@ pub view Spread(books: Books, edit picked: ReturnMonth?, bad_month: Month? = non
         books={books}
         triangle={@triangle}
         arrivals={@arrivals}
+        shown={@shown}
         bad_month={bad_month}
         chosen={@chosen}
         on.choose={@picked = value}
