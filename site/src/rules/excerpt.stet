@@ -34,6 +34,62 @@ pub fn Excerpt.last_column(self) -> ReturnMonth { calendar.last_trial_month(@las
 
 fn Excerpt.has_row(self, month: Month) -> Bool { @first <= month <= @last_row }
 
+// For each column on screen that's in the books, its returns from the rows that aren't on screen.
+// Without these the rows and the columns wouldn't agree.
+pub fn Excerpt.earlier(self, triangle: Triangle) -> List<Int> {
+  require @first < triangle.cells.size
+  claim result.size == triangle.cells.size - @first
+
+  // With them, the cells on screen in each column add up to the total that it has anyway.
+  claim every i, count in result {
+    count + triangle.cells[@first..].sum(row => row[@first + i])
+      == triangle.by_return_month[@first + i]
+  }
+
+  List.filled_by(triangle.cells.size - @first, i => {
+    triangle.cells[..@first].sum(row => row[@first + i])
+  })
+}
+
+// The columns on screen before `end` hold their earlier returns, and parts of the rows on screen.
+proof fn columns_add_up(shown: Excerpt, triangle: Triangle, end: Int) {
+  require shown.first < triangle.cells.size and shown.first <= end <= triangle.cells.size
+  claim triangle.by_return_month[shown.first..end].sum()
+    == shown.earlier(triangle)[..end - shown.first].sum()
+      + triangle.cells[shown.first..].sum(row => row[shown.first..end].sum())
+
+  if end > shown.first { columns_add_up(shown, triangle, end - 1) }
+}
+
+// What the real returns' totals on screen come to, by row and by column.
+pub fn Excerpt.totals(self, triangle: Triangle) -> (Int, Int) {
+  require @first < triangle.cells.size <= @last_row + 1
+  claim result.0 == @earlier(triangle).sum() + triangle.by_purchase_month[@first..].sum()
+  claim result.1 == triangle.by_return_month[@first..].sum()
+
+  // However many months are left out, the two agree exactly.
+  claim result.0 == result.1
+
+  spec rows = triangle.cells[@first..]
+  proof columns_add_up(self, triangle, triangle.cells.size)
+  prove every row in rows { row[..@first].sum() == 0 }
+  prove every row in rows { row[@first..triangle.cells.size].sum() == row.sum() }
+  prove rows.sum(row => row.sum()) == triangle.by_purchase_month[@first..].sum()
+  (
+    @earlier(triangle).sum() + triangle.by_purchase_month[@first..].sum(),
+    triangle.by_return_month[@first..].sum(),
+  )
+}
+
+// Every forecast is on screen, so those on screen have the whole triangle's totals to come.
+pub proof fn no_forecast_is_hidden(books: Books, is_recent_only: Bool, month: ReturnMonth) {
+  spec shown = Excerpt(books.month, is_recent_only)
+  claim every row in Arrivals(books).rows {
+    shown.first <= row.forecast.month <= shown.last_row
+      and (row.cell(month) is none or shown.first <= month <= shown.last_column())
+  }
+}
+
 // The month with the worst headline on screen, or the one being viewed if none has a headline.
 fn Excerpt.worst_month(self, books: Books, triangle: Triangle) -> Month {
   require @has_row(books.month) and triangle.cells.size == books.month + 1

@@ -1,4 +1,6 @@
-import ./company { Company, Plan }
+import ./company { BadMonth, Company, Plan }
+import ./model { Model }
+import ./cohort
 
 fn chosen_on(plan: Plan, viewed: Month, picked: ReturnMonth?) -> ReturnMonth {
   known = Books(Company(plan), viewed)
@@ -27,4 +29,17 @@ test "a headline of 0% is still a headline, and comes before a month that has no
 
 test "of two equal headlines, the earlier is read" {
   expect chosen_on([0, 0, 0, 0, 0, 0, 50, 0, 0, 0, 0, 50], 17, none) == 12
+}
+
+test "the older months' returns, and both totals, are the plain model's" (
+  sales: [cohort.Sales; 12],
+  bad: BadMonth?,
+  viewed: Month,
+) {
+  whole = Company(sales.map(sold => sold), bad)
+  (shown, counted) = (Excerpt(viewed, true), Triangle(Books(whole, viewed)))
+  known = Model(whole, viewed)
+  expect shown.earlier(counted) == known.recent().map(month => known.from_older(month))
+  total = known.recent().sum(month => known.column_total(month))
+  expect shown.totals(counted) == (total, total)
 }

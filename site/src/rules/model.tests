@@ -62,6 +62,14 @@ pub fn Model.cell(self, bought: Int, returned: Int) -> Int {
   @returns.count(it => it.bought == bought and it.returned == returned)
 }
 
+// The last six months, or as many as there have been.
+pub fn Model.recent(self) -> List<Int> { @months().filter(month => @viewed - month < 6) }
+
+// A month's returns that were bought before the last six months.
+pub fn Model.from_older(self, returned: Int) -> Int {
+  @returns.count(it => it.returned == returned and @viewed - it.bought >= 6)
+}
+
 // How long a trial that began on a month's last day has still to run.
 pub fn Model.nights_left(self, month: Int) -> Int {
   100 - time.days_between(closing_day(month), closing_day(@viewed))
