@@ -21,6 +21,7 @@ td.sold, .sales td { color: var(--sales) }
 tfoot span { padding-inline: 1.5px }
 .totals > * { border-top: 1px solid var(--soft-ink) }
 .total { border-left: 1px solid var(--soft-ink) }
+.earlier .label { font-style: italic }
 .incomplete { color: var(--soft-ink) }
 .incomplete b { font-weight: 400 }
 .incomplete small { display: block; font-size: 0.8em; font-style: italic }

@@ -58,6 +58,12 @@ pub view Grid(
       </tr>
     </thead>
     <tbody>
+      <Earlier
+        counts={shown.earlier(triangle)}
+        shown={shown}
+        chosen={chosen}
+        on.choose={on.choose(value)}
+      />
       for bought in shown.first..=shown.last_row {
         is_chosen = bought == chosen and chosen <= books.month
         is_bad = bought == bad_month and bought <= books.month and books.cohorts[bought].sold > 0
@@ -103,6 +109,45 @@ pub view Grid(
   </table>
 }
 
+// The returns that the columns have from rows that aren't on screen, if there are any.
+view Earlier(counts: [Int], shown: Excerpt, chosen: ReturnMonth, on.choose: ReturnMonth) {
+  if counts.sum() == 0 { return }
+  <tr class="earlier">
+    <th scope="row" class="label" aria-label="Bought before {calendar.name_and_year(shown.first)}">
+      "Earlier"
+    </th>
+    for month in shown.first..=shown.last_column() {
+      if month <= calendar.last_trial_month(shown.first - 1) {
+        <Cell
+          count={counts[month - shown.first]}
+          bought="before {calendar.name(shown.first)}"
+          month={month}
+          is_chosen={month == chosen}
+          on.choose={on.choose(month)}
+        />
+      } else {
+        <td class.in-column={month == chosen}></td>
+      }
+    }
+    <td class="total">{counts.sum()}</td>
+    <td colspan="3"></td>
+  </tr>
+}
+
+view Cell(count: Int, bought: Str, month: ReturnMonth, is_chosen: Bool, on.choose) {
+  <td
+    class="cell"
+    class.zero={count == 0}
+    class.strong={count * 5 > fullest_cell * 4}
+    class.in-column={is_chosen}
+    style.--strength="{strength(count)}%"
+    data-tip="{count} bought {bought} came back in {calendar.name(month)}"
+  >
+    // This is a shortcut for a pointer. The keyboard has the rows' buttons.
+    <span role="presentation" on.click={on.choose()}>{count}</span>
+  </td>
+}
+
 view Row(
   cohort: Cohort,
   triangle: Triangle,
@@ -117,17 +162,13 @@ view Row(
   for month in shown.first..=shown.last_column() {
     has_trials = cohort.month <= month <= calendar.last_trial_month(cohort.month)
     if has_trials and triangle.cells[cohort.month].get(month) is some(count) {
-      <td
-        class="cell"
-        class.zero={count == 0}
-        class.strong={count * 5 > fullest_cell * 4}
-        class.in-column={month == chosen}
-        style.--strength="{strength(count)}%"
-        data-tip="{count} bought in {calendar.name(cohort.month)} came back in {calendar.name(month)}"
-      >
-        // This is a shortcut for a pointer. The keyboard has the rows' buttons.
-        <span role="presentation" on.click={on.choose(month)}>{count}</span>
-      </td>
+      <Cell
+        count={count}
+        bought="in {calendar.name(cohort.month)}"
+        month={month}
+        is_chosen={month == chosen}
+        on.choose={on.choose(month)}
+      />
     } else if schedule?.cell(month) is some(count) {
       words = "Forecast: {count} bought in {calendar.name(cohort.month)} to come back in {calendar.name(month)}"
       <td

@@ -56,6 +56,8 @@ test "a coming month is chosen by keyboard, has one reading, and stays chosen wh
   tab = open_tab("/")
   tab.type("Date of the books", "10")
   tab.press_in(css("#ledger button", text: "Holiday rushes"), "tab")
+  expect tab.is_focused("Last six months")
+  tab.press("tab")
   expect tab.is_focused(role(:button, "Expected back in June 2027"))
   tab.press("enter")
   expect readings(tab) == ["Expected back in June 2027"]

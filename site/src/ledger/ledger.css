@@ -3,5 +3,5 @@
   padding: 0.6rem 0.5rem; border-bottom: 1px solid var(--rule); background: var(--paper);
 }
 
-/* Shift+Tab mustn't stop on a month that's under the controls. */
-:root:has(#ledger :global(.triangle button:focus-visible)) { scroll-padding-top: 8rem }
+/* Shift+Tab mustn't stop on a month or the switch while it's under the controls. */
+:root:has(#ledger :global(.triangle-sheet :focus-visible)) { scroll-padding-top: 8rem }

@@ -10,6 +10,7 @@ import ./spread { Spread }
 
 var viewed: Month = calendar.last_month
 var picked: ReturnMonth? = none
+var is_recent_only = false
 
 live books = Books(sketch.company, @viewed)
 
@@ -32,7 +33,7 @@ pub view Ledger() {
       <DateSlider label="Date of the books" month={@viewed} on.choose={@viewed = value}/>
       <div class="wide-only"><Shapes/></div>
     </div>
-    <Spread books={@books} picked={edit @picked}/>
+    <Spread books={@books} picked={edit @picked} is_recent_only={edit @is_recent_only}/>
     <Outlook books={@books}/>
     <Hindsight books={@books}/>
   </section>

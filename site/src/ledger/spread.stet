@@ -7,14 +7,24 @@ import ../rules/triangle { Triangle }
 import ./grid { Grid }
 import ./readings { Across, Down, Expected }
 
-pub view Spread(books: Books, edit picked: ReturnMonth?, bad_month: Month? = none) {
+pub view Spread(
+  books: Books,
+  edit picked: ReturnMonth?,
+  edit is_recent_only: Bool,
+  bad_month: Month? = none,
+) {
   live triangle = Triangle(books)
   live arrivals = Arrivals(books)
-  live shown = Excerpt(books.month, false)
+  live shown = Excerpt(books.month, @is_recent_only)
   live chosen = @shown.chosen(books, @triangle, @arrivals, @picked)
+  live totals = @shown.totals(@triangle)
 
   <div class="spread">
     <div class="sheet triangle-sheet">
+      <label class="recent-switch">
+        <input type="checkbox" role="switch" checked={edit @is_recent_only}/>
+        "Last six months"
+      </label>
       <Grid
         books={books}
         triangle={@triangle}
@@ -31,9 +41,14 @@ pub view Spread(books: Books, edit picked: ReturnMonth?, bad_month: Month? = non
           <span><i class="swatch dashed forecast-ink"></i><i>"Forecasts"</i></span>
           <span><i class="swatch striped sales-ink"></i>"Trials still running"</span>
         </div>
+        if @shown.earlier(@triangle).sum() > 0 {
+          <div class="key">
+            <span>"“Earlier” is what came back in these months from older sales."</span>
+          </div>
+        }
         <b class="agreement">
-          "Rows total {@triangle.by_purchase_month.sum().with_commas()}. "
-          "Columns total {@triangle.by_return_month.sum().with_commas()}."
+          "Rows total {@totals.0.with_commas()}. "
+          "Columns total {@totals.1.with_commas()}."
         </b>
         if not @arrivals.rows.is_empty() {
           <b class="agreement-to-come forecast-ink">

@@ -8,6 +8,7 @@ import ./batch
 pub view OpenBooks() {
   var is_open = false
   var picked: ReturnMonth? = none
+  var is_recent_only = false
 
   <div id="race-books">
     <header>
@@ -19,7 +20,12 @@ pub view OpenBooks() {
       if @is_open { <b>"As of {calendar.closing_date(batch.viewed)}"</b> }
     </header>
     if @is_open {
-      <Spread books={batch.books} bad_month={batch.month} picked={edit @picked}/>
+      <Spread
+        books={batch.books}
+        bad_month={batch.month}
+        picked={edit @picked}
+        is_recent_only={edit @is_recent_only}
+      />
       <Hindsight books={batch.books}/>
     }
   </div>
