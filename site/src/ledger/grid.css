@@ -28,7 +28,7 @@ tfoot span { padding-inline: 1.5px }
 
 .cell, .coming, td.open { border: 1px solid var(--sheet); background-clip: padding-box }
 .cell { background-color: color-mix(in srgb, var(--returns) calc(12% + var(--strength) * 0.85), transparent); cursor: pointer }
-.cell span, .coming span { display: grid; place-items: center; height: 100% }
+.cell > span, .coming > span { display: grid; place-items: center; height: 100% }
 .cell.strong { color: var(--sheet) }
 .cell.zero { background-color: color-mix(in srgb, var(--ink) 4%, transparent); color: color-mix(in srgb, var(--ink) 25%, transparent) }
 td.open { color: color-mix(in srgb, var(--sales) 55%, transparent); background: repeating-linear-gradient(135deg, currentColor 0 2px, transparent 2px 6px) padding-box }
@@ -51,23 +51,33 @@ th.in-column, table:not(.looking-ahead) .headlines .in-column { background: var(
 .spoiled th { background: var(--bad); color: var(--sheet); font-weight: 700 }
 .spoiled th small { display: block; color: inherit; font-size: 0.8em; font-weight: 400; line-height: inherit }
 
+/* The last six months share the room that the others leave. */
+.recent { font-size: 0.85rem }
+.recent :is(th, td) { height: 2.1rem }
+.recent .titles > * { height: 1.15rem }
+.recent .month { width: 6.6% }
+.recent :is(.total, .to-come, .sold) { width: 5.5% }
+
 @media (max-width: 62rem) {
   table { font-size: 0.67rem }
 }
 
-/* A narrow screen has room for the shape and the totals. The chosen month's cells are listed below it. */
+/* With every month showing, a narrow screen has room for just the shape and the totals. The chosen month's cells are listed below it. */
 @media (max-width: 54rem) {
   table { font-size: min(0.6rem, 2.4vw); line-height: 0.95 }
   th, td { height: 1.15rem }
-  .cell span, .coming span { font-size: 0 }
-  .month button, tfoot span { display: inline-block; width: auto; height: auto; padding: 0.2rem 0; vertical-align: middle; writing-mode: vertical-rl; text-orientation: sideways }
+  table:not(.recent) :is(.cell, .coming) span { font-size: 0 }
+  table:not(.recent) :is(.month button, tfoot span), :is(.sales, .headlines) span { display: inline-block; width: auto; height: auto; padding: 0.2rem 0; vertical-align: middle; writing-mode: vertical-rl; text-orientation: sideways }
   .label { padding-right: 0.2rem; white-space: normal }
   tbody .label { white-space: nowrap }
-  .month small { display: inline; margin: 0 }
+  table:not(.recent) .month small { display: inline; margin: 0 }
   .sales td { font-size: 0.9em }
   .sold, .swatch { display: none }
   .total, .to-come { padding-inline: 0.15rem }
   .rate { padding-left: 0.15rem }
+  .recent { font-size: min(0.85rem, 2.4vw) }
+  .recent .month { min-width: 5.2vw }
+  .recent tfoot span { padding-inline: 0.5px }
   .in-column { --column: inset 1px 0 var(--chosen), inset -1px 0 var(--chosen) }
   .in-row > * { --row: inset 0 1px var(--ink), inset 0 -1px var(--ink) }
 }

@@ -24,6 +24,7 @@ pub view Grid(
 ) {
   <table
     class="triangle"
+    class.recent={not shown.is_whole()}
     class.looking-ahead={chosen > books.month}
     aria-label="Returns by purchase month and return month"
   >
@@ -144,7 +145,7 @@ view Cell(count: Int, bought: Str, month: ReturnMonth, is_chosen: Bool, on.choos
     data-tip="{count} bought {bought} came back in {calendar.name(month)}"
   >
     // This is a shortcut for a pointer. The keyboard has the rows' buttons.
-    <span role="presentation" on.click={on.choose()}>{count}</span>
+    <span role="presentation" on.click={on.choose()}><span class="figure">{count}</span></span>
   </td>
 }
 
@@ -178,7 +179,9 @@ view Row(
         aria-label={words}
         data-tip={words}
       >
-        <span role="presentation" on.click={on.choose(month)}>{count}</span>
+        <span role="presentation" on.click={on.choose(month)}>
+          <span class="figure">{count}</span>
+        </span>
       </td>
     } else {
       is_open = is_incomplete and has_trials

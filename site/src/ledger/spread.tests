@@ -117,3 +117,19 @@ test "neither the address nor a reload keeps it" {
   tab.reload()
   expect not tab.is_checked(six_months) and tab.count(css(".triangle .month")) == 22
 }
+
+test "in a window 390 wide, the columns are 20 pixels or more, and their figures can be read" {
+  tab = open_with_sales(relaunch)
+  tab.resize(390, 800)
+  figure =
+    css(".triangle tbody tr:has([aria-label='Bought in September 2027']) .figure", text: "215")
+  tab.click(six_months)
+  heads = tab.bounding_boxes(css(".triangle .month"))
+  expect heads.size == 10 and heads.all(head => head.width >= 20.0)
+  for box in ["html", ".triangle-sheet"] { expect not tab.overflows_horizontally(css(box)) }
+  digits = tab.bounding_box(figure)
+  expect digits.width >= 15.0 and digits.height >= 8.0
+  expect heads[5].x <= digits.x and digits.x + digits.width <= heads[5].x + heads[5].width
+  tab.reload()
+  expect not tab.is_checked(six_months) and tab.bounding_box(figure).width == 0.0
+}

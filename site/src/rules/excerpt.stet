@@ -32,6 +32,8 @@ pub fn Excerpt.new(viewed: Month, is_recent_only: Bool) -> Excerpt {
 
 pub fn Excerpt.last_column(self) -> ReturnMonth { calendar.last_trial_month(@last_row) }
 
+pub fn Excerpt.is_whole(self) -> Bool { @first == 0 and @last_row == calendar.last_month }
+
 fn Excerpt.has_row(self, month: Month) -> Bool { @first <= month <= @last_row }
 
 // For each column on screen that's in the books, its returns from the rows that aren't on screen.
