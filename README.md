@@ -21,6 +21,8 @@ These are proved for every sketch, bad month and date.
 
 - **Every return belongs to one sale,** made in the same month or an earlier one. It comes within that sale's hundred nights, and no mattress comes back twice.
 - **Totals by purchase month and by return month agree exactly.** Each return in the books is counted in the cell for its own two months. A month's headline is its column's total over its sales, in the triangle of that date or any later one.
+- **They still agree for the last six months.** The rows shown, with "Earlier", total the same as the columns shown, and each column's cells add up to the total that it has in the whole triangle. The month being viewed and every forecast cell are among those shown. With the switch off, every month is.
+- **The month that's explained is one of those shown.** It's the reader's choice if that's shown and has books or forecast cells. Otherwise no month shown has a worse headline, and it's the month being viewed if none has a headline.
 - **A month is incomplete exactly when one of its trials is still running.** Each month with sales is listed once, as incomplete or as finished. Once the books call it complete, they have every return that it will ever get, and it stays complete.
 - **Forecasts use only what had happened by the date being viewed.** The books for a date hold every return up to it and none after. Two companies with the same past get the same forecasts, whatever their futures, so redrawing or spoiling a later month changes nothing.
 - **Each incomplete month has a forecast,** as soon as any month has finished. It starts from that month's returns so far, and never expects fewer, or more than were sold. The counts of returns by night, which are there for it to learn from, cover all the finished months and no others.
@@ -42,11 +44,12 @@ They cover site/src/rules/, and say nothing of what a view draws, or of which da
 - that the page shows those figures, marks the incomplete months and the winners, and keeps to the date on its slider. The triangle, the forecasts, the check, the stage and the race are compared with a plain model on every date, for one awkward year of sales. The ledger and the race must also read the same when later sales are changed.
 - that the table of months matches the real calendar, for all twenty-two
 - how the forecast uses those counts, how it's split among the coming months, and that each of the race's three measures is given its own formula. These are compared with the same model, which is in rules/model.tests.
+- that the switch changes no rate, headline or forecast. Those are worked out without it, and what it shows is compared with the same model on every date. Also that each switch is separate, and isn't kept by a link or a reload.
 - choosing a coming month, and that the race's books follow its date and its bad month while the chapters above don't
 - the forecast's accuracy, and the nights on which mattresses come back
 - that drawing a prediction keeps it with the sales then showing, and the arithmetic of its score. Both are compared with a plain model, through random strokes, shapes, Back and reloads.
 - that Tab and Enter reach each chart that you draw on, and that every stop of Tab and Shift+Tab is in view, in windows of four shapes
-- that Enter on any other button leaves the focus on it or in its card, and doesn't move the page
+- that Enter on any other button or a switch leaves the focus on it or in its card, and doesn't move the page
 - drawing, scrolling, the story's sentences, links, Back and reloading, and fitting a phone either way up
 
 The views' indexes and ranges are checked as the page runs.
@@ -63,10 +66,10 @@ The brief leaves these open, and the owner has settled some of them.
 - A forecast of 0 is still a forecast: it's listed in the readings, and its month can be chosen. A row or a column without forecast cells has no total to come. The other totals, the rates and the headlines count only real returns.
 - A cell is blank once its row's trials ended in an earlier month. A month with no sales keeps its zeros for as long as a trial could have run, so the band has no gap.
 - A coming month is chosen by its column's head, which is a stop for Tab, or by one of its cells. A chosen month with neither books nor forecast cells gives way to the worst headline, until it has either again.
-- "Last six months" shows the rows and columns of the six months that end on the books' date, or on December 31, 2026 if that's later, and the four columns after those. It changes no figure or mark of a month that's shown, and the lines beneath add up the totals on screen. Each triangle has its own switch, which starts off, and isn't kept by a link or a reload.
+- "Last six months" shows the rows and columns of the six months that end on the books' date, or on December 31, 2026 if that's later, and the four columns after those. It changes no figure or mark of a month that's shown, and the lines beneath add up the totals on screen. Each triangle has its own switch, which Space or Enter flips. It starts off, and isn't kept by a link or a reload.
 - The "Earlier" row has just the older months' returns that came in the columns shown, and their total. It isn't a month, so it has no sales, rate or marks, and can't be chosen, though its cells choose their columns.
 - A chosen month that the switch hides gives way to the worst headline among those shown, or to the month being viewed if none has a headline. It's chosen again once it's shown, unless another has been chosen since.
-- In a window 390 wide, the switch makes each month's column at least 20 pixels wide, with its figures showing.
+- In a window 390 wide, the switch makes each month's column at least 20 pixels wide, with its figures showing. Sales and headlines stay on their sides there, since a headline can be over 1,000%.
 - "How last month's forecast did" expects exactly what the triangle showed a month earlier. It leaves out the month's own buyers, and says so whenever it has any lines.
 - The race's books start hidden, and have their own chosen month and switch, which they keep while they're hidden. Their button always reads "Open the books", and on a narrow screen it comes after the race's settings. They mark the bad month once some of it has been sold. If a column has any of its returns, the reading says how many "were bought in the bad month", since some would have come back anyway. It doesn't call the headline too high, too low or about right, since that verdict supposes a true rate of 14%.
 - The top of the story's headline chart is the smallest multiple of 10 that holds the exact headlines so far, from 30% to 100%. A prediction is always made on a scale of 30%, and is then shown on the chart's.
@@ -81,6 +84,6 @@ The brief leaves these open, and the owner has settled some of them.
 
 ## The code
 
-In site/src/, rules/ has the model and its claims, with no vars or views. Read cohort.stet, books.stet, triangle.stet, forecast.stet, arrivals.stet, check.stet and measures.stet in that order. story/, ledger/ and race/ are the three chapters, and the race borrows the ledger's spread.stet and hindsight.stet. charts/ has what they draw with, sketch.stet holds what the reader has drawn, and story/focus.stet keeps the keyboard's place.
+In site/src/, rules/ has the model and its claims, with no vars or views. Read cohort.stet, books.stet, triangle.stet, forecast.stet, arrivals.stet, check.stet, excerpt.stet and measures.stet in that order. story/, ledger/ and race/ are the three chapters, and the race borrows the ledger's spread.stet and hindsight.stet. charts/ has what they draw with, sketch.stet holds what the reader has drawn, and story/focus.stet keeps the keyboard's place.
 
 The page uses Stet's look, tooltips and toasts, and extra/data_table for the forecasts and their check. The triangle is a plain `<table>`, since it's a heat map with totals along two edges and an outlined column, and must not be sorted or turned into cards. The tabs widget wasn't used for the shapes of sales, because they set a value and have no panels.
