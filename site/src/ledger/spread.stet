@@ -22,7 +22,12 @@ pub view Spread(
   <div class="spread">
     <div class="sheet triangle-sheet">
       <label class="recent-switch">
-        <input type="checkbox" role="switch" checked={edit @is_recent_only} on.keydown.enter={@is_recent_only = not @is_recent_only}/>
+        <input
+          type="checkbox"
+          role="switch"
+          checked={edit @is_recent_only}
+          on.keydown.enter={@is_recent_only = not @is_recent_only}
+        />
         "Last six months"
       </label>
       <Grid
