@@ -17,40 +17,55 @@ It's written in Stet, and has no server. Stet's pages are experimental, and this
 
 ## The rules that it keeps
 
-These are proved for every sketch, bad month and date.
+These are proved for every sketch, bad month and date, except where they say "only tested". A month's *headline* is the returns that came in that month, divided by that month's sales. The *books* are what the company knows on the date being viewed.
+
+### Returns and the triangle
 
 - **Every return belongs to one sale,** made in the same month or an earlier one. It comes within that sale's hundred nights, and no mattress comes back twice.
-- **Totals by purchase month and by return month agree exactly.** Each return in the books is counted in the cell for its own two months. A month's headline is its column's total over its sales, in the triangle of that date or any later one.
-- **They still agree for the last six months.** The rows shown, with "Earlier", total the same as the columns shown, and each column's cells add up to the total that it has in the whole triangle. The month being viewed and every forecast cell are among those shown. With the switch off, every month is.
-- **The month that's explained is one of those shown.** It's the reader's choice if that's shown and has books or forecast cells. Otherwise no month shown has a worse headline, and it's the month being viewed if none has a headline.
-- **A month is incomplete exactly when one of its trials is still running.** Each month with sales is listed once, as incomplete or as finished. Once the books call it complete, they have every return that it will ever get, and it stays complete.
-- **Forecasts use only what had happened by the date being viewed.** The books for a date hold every return up to it and none after. Two companies with the same past get the same forecasts, whatever their futures, so redrawing or spoiling a later month changes nothing.
-- **Each incomplete month has a forecast,** as soon as any month has finished. It starts from that month's returns so far, and never expects fewer, or more than were sold. The counts of returns by night, which are there for it to learn from, cover all the finished months and no others.
-- **A row's forecast cells are whole, never negative, and add up exactly to its "Still to come".** Their totals by row and by column agree exactly. Each month that has a forecast has such cells, from the month after the books' date to the one in which its last trial ends, and nothing after that date can change them. How the total is shared among them is only tested.
-- **What the check says was expected is exactly what the triangle had a month earlier,** with one line for each row that had a forecast then. What came, and what's left out, are cells of this month's column.
-- **The headline chart's top is the smallest multiple of 10, from 30% to 100%, that holds the headlines it's given,** or 100% if none does. That it's given just those revealed so far is only tested.
-- **Each reading in the race comes from its own month's books,** so nothing that happens later can change it. No incomplete month has a worse forecast than the one that's reported.
+- **Every sound month's true rate is 14%,** to the nearest mattress, however sales go.
+- **Totals by purchase month and by return month agree exactly.** Each return in the books is counted once, in the cell for its own two months. A month's headline uses its column's total, which no later date changes.
+- **A month is incomplete exactly when one of its trials is still running.** Every other month with sales is finished: it has every return that it will ever get, and it stays finished.
+- **The totals still agree under "Last six months".** The rows shown, with "Earlier", total the same as the columns shown, and each column keeps the total that it has in the whole triangle. The switch never hides a forecast or the month being viewed, and hides nothing while it's off.
+- **The month explained beside the triangle is one that's shown.** It's the reader's choice, if that's shown and has real or forecast figures. Otherwise it's the month shown with the worst headline, or the month being viewed if none has a headline.
+
+### Forecasts
+
+- **Forecasts use only what had happened by the date being viewed.** The books hold every return up to that date and none after, so redrawing or spoiling a later month changes no forecast.
+- **Each incomplete month has a forecast,** as soon as any month has finished. It's never less than the returns so far, or more than the month's sales. Where it falls between those two is only tested.
+- **The usual timing of returns is counted from all the finished months, and no others.** That a forecast follows this timing is only tested.
+- **A row's forecast cells add up exactly to its "Still to come",** and their totals by row and by column agree. They're whole and never negative, and run from the month after the date being viewed to the one in which the row's last trial ends. How much falls in each is only tested.
+- **"How last month's forecast did" quotes exactly what the triangle had a month earlier,** for each row that had a forecast then. What came, and what's left out, are taken from this month's column.
+
+### The race to notice a bad month
+
+A measure *notices* when it goes over the alarm at 18%, and wouldn't have without the bad month.
+
+- **A bad month only adds returns,** up to the share that the reader chose. Whoever would have sent a sound mattress back still does, on the same day, and no other month's buyers change.
+- **A measure's reading for a month comes from that month's books,** so nothing that happens later can change it. The forecast's reading is that of the worst incomplete month.
 - **A measure wins when it has noticed by the date being viewed, and no other noticed earlier.** None notices a bad month before it's sold, or weak springs until some have been slept on for over sixty nights.
-- **No reading that rings is written as "18.0%".** One that would be is written as "just over 18%", and every other as its usual figure. That the lanes use these words is only tested.
-- **Every sound month's true rate is 14%,** to the nearest mattress, however sales go. The bad month's is the share that the reader chose, and it changes no other month's returns.
-- **A bad month only adds returns.** Whoever would have sent a sound mattress back still does, on the same day.
-- **A prediction is only ever scored against the sales that it's kept with,** and has no score while any others show. The miss that's quoted is one of its own months, on those sales. A blank prediction has no sales.
-- **Working out the books, the triangle, the forecasts and their cells, the check, the readings and the winners always finishes,** without a panic.
+- **A reading that sets off the alarm is never written as "18.0%".** One that would round to that is written as "just over 18%".
+
+### The story
+
+- **A prediction is scored only against the sales that are saved with it,** and has no score while any others show. The miss that's quoted is a month that the reader predicted, with its headline on those sales. That it's her biggest miss, and her average, are only tested.
+- **The headline chart's top is the smallest multiple of 10, from 30% to 100%, that holds its headlines,** or 100% if none does.
+
+Working out the books, the whole triangle, the forecasts, last month's check, and the race's readings and winners always finishes, without a panic.
 
 ### Where the proofs stop
 
-They cover site/src/rules/, and say nothing of what a view draws, or of which date, sales and readings it passes to the rules. They count days by the page's own table of months. These are only tested:
+The proofs are about the figures that site/src/rules/ works out. They say nothing of what's drawn on the screen, or of which date and sales the page asks about. These are only tested, many of them against a second, plainer working of the same figures in rules/model.tests:
 
-- that the page shows those figures, marks the incomplete months and the winners, and keeps to the date on its slider. The triangle, the forecasts, the check, the stage and the race are compared with a plain model on every date, for one awkward year of sales. The ledger and the race must also read the same when later sales are changed.
-- that the table of months matches the real calendar, for all twenty-two
-- how the forecast uses those counts, how it's split among the coming months, and that each of the race's three measures is given its own formula. These are compared with the same model, which is in rules/model.tests.
-- that the switch changes no rate, headline or forecast. Those are worked out without it, and what it shows is compared with the same model on every date. Also that each switch is separate, and isn't kept by a link or a reload.
-- choosing a coming month, and that the race's books follow its date and its bad month while the chapters above don't
-- the forecast's accuracy, and the nights on which mattresses come back
-- that drawing a prediction keeps it with the sales then showing, and the arithmetic of its score. Both are compared with a plain model, through random strokes, shapes, Back and reloads.
-- that Tab and Enter reach each chart that you draw on, and that every stop of Tab and Shift+Tab is in view, in windows of four shapes
-- that Enter on any other button or a switch leaves the focus on it or in its card, and doesn't move the page
-- drawing, scrolling, the story's sentences, links, Back and reloading, and fitting a phone either way up
+- that the page shows those figures and words, writes rates as the right percentages, marks the incomplete months and the winners, and keeps to the date being viewed. Each chapter is checked on every date, for one awkward year of sales.
+- that the page's table of months, by which the proofs count days, matches the real calendar
+- the nights on which mattresses come back, and how near the forecasts come
+- that each of the race's three measures is given its own formula
+- that the race's books follow its date and its bad month, while the chapters above don't
+- that "Last six months" changes no rate, headline or forecast, that the two switches are separate, and that neither a link nor a reload keeps them
+- that the headline chart's top goes by just the headlines revealed so far
+- that a prediction is saved with the sales that were showing when it was drawn
+- that Tab and Enter reach each chart that you draw on, that every stop of Tab and Shift+Tab is in view in windows of four shapes, and that Enter on any other button or a switch keeps the reader's place
+- drawing, scrolling, choosing a month, the page's sentences, links, Back and reloading, and fitting a phone either way up
 
 The views' indexes and ranges are checked as the page runs.
 
