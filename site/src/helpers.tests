@@ -10,6 +10,11 @@ pub const ragged: Plan = [5000, 0, 50, 3000, 0, 0, 0, 0, 4000, 50, 0, 1500]
 // On September 30, June is the only incomplete month, and has nothing left to come.
 pub const only_june: Plan = [0, 0, 0, 0, 0, 50, 0, 0, 0, 0, 0, 0]
 
+pub const opening: Plan = [2200, 2900, 3600, 4100, 4200, 4100, 3400, 2600, 2100, 1900, 1900, 1900]
+
+// What `draw_ramp` draws.
+pub const ramp: Plan = [1000, 1300, 1650, 1950, 2250, 2600, 2900, 3250, 3550, 3850, 4200, 4500]
+
 // Sales all but stop for the first half of 2027, and then come back.
 pub const relaunch: Plan = [50, 0, 0, 0, 0, 0, 2000, 3000, 4000, 3000, 2000, 2000]
 
@@ -37,6 +42,21 @@ pub fn draw(tab: BrowserTab, pad: Str, points: [(Int, F64)]) {
   }
 
   tab.pointer_up()
+}
+
+pub fn draw_ramp(tab: BrowserTab) { draw(tab, css("#stage .pad"), [(0, 20.0), (11, 90.0)]) }
+
+// Presses Enter on the button that hands a card's chart the keys.
+pub fn hand_keys(tab: BrowserTab, card: Str) {
+  tab.press_in(css("#step-{card} .to-chart"), "enter")
+  expect tab.is_focused(css("#stage .pad"))
+}
+
+// The stage's bars and the address both have these sales.
+pub fn expect_sales(tab: BrowserTab, expected: Plan) {
+  expect sales_shown(tab) == expected.map(sold => sold.with_commas())
+  (_, text) = tab.address().cut_text("?sales=")
+  expect link.read(text else link.write(opening)) == expected
 }
 
 pub fn numbers(tab: BrowserTab, selector: Str) -> List<Int> {

@@ -1,6 +1,6 @@
 import random
 import test_tabs { BrowserTab, css, open_blank_tab, open_tab, wait }
-import ./helpers { draw, names, sales_shown, scroll_to_step }
+import ./helpers { draw, expect_sales, names, sales_shown, scroll_to_step }
 
 with test_tabs
 
@@ -92,12 +92,6 @@ test "a saved prediction or sketch that's the wrong length is ignored" {
 }
 
 type Move = stroke | shape | back | forward | reload
-
-fn expect_sales(tab: BrowserTab, expected: Plan) {
-  expect sales_shown(tab) == expected.map(sold => sold.with_commas())
-  (_, text) = tab.address().cut_text("?sales=")
-  expect link.read(text else link.write(Shape.cool_off.plan())) == expected
-}
 
 test "whatever the reader does, the page and its address agree, and Back finds all earlier sales" {
   set_time_limit(240s)
