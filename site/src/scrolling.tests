@@ -49,3 +49,42 @@ test "a drag takes the keys away from the sales chart, and Back undoes the drag 
     expect_sales(tab, earlier)
   }
 }
+
+// Everything that the page keeps of what the reader has drawn.
+fn kept(tab: BrowserTab) -> (Text, Text?, Text?) {
+  (tab.address(), tab.stored(:session, "sketch"), tab.stored(:session, "prediction"))
+}
+
+type Pointing = drag | click | right_click | tap | slide
+
+fn point(tab: BrowserTab, way: Pointing) {
+  match way {
+    :drag => draw_ramp(tab)
+    :click => tab.click(pad())
+    :right_click => tab.right_click(pad())
+    :tap => tab.tap(pad())
+    :slide => {
+      tab.finger_down(pad(), 2.5, 40.0)
+      tab.finger_move(pad(), 8.5, 40.0)
+      tab.finger_up()
+    }
+  }
+}
+
+test "after any pointer on any chart, each scrolling key scrolls, and changes no drawing" {
+  set_time_limit(240s)
+  (card, had_keys) = (each("sales", "guess", "play"), each(false, true))
+  tab = open_tab("/")
+  tab.set_reduced_motion(true)
+  for way in Pointing.all {
+    for (key, direction) in [("down", 1.0), ("up", -1.0), ("pagedown", 1.0), ("pageup", -1.0)] {
+      if had_keys { hand_keys(tab, card) } else { scroll_to_step(tab, card) }
+      point(tab, way)
+      (drawn, before) = (kept(tab), scrolled(tab))
+      tab.press(key)
+      wait(300ms)
+      expect kept(tab) == drawn
+      expect (scrolled(tab) - before) * direction > 0.0
+    }
+  }
+}
