@@ -91,7 +91,8 @@ The brief leaves these open, and the owner has settled some of them.
 - The forecast table has a warning under it while it lists a month with fewer than 500 sales, since a month of 50 can be forecast at 10% and end at 14%. August 2026 is such a month.
 - The alarm goes by the exact rate, so 18.02% rings and exactly 18% doesn't. Only the race says "just over 18%". The other chapters round it to 18.0%.
 - A measure *notices* the bad month when it goes over 18% and wouldn't have without it. The bad month is only in the last chapter, so the story above it stays true. Neither a reload nor a link keeps it.
-- Each card that asks for a drawing ends with a button that hands its chart the arrow keys. Tab goes on from that button, and Shift+Tab returns to it. The months' cards have nothing to press, so they're read by scrolling, as with Space, and Tab passes over them. If a chart is scrolled away while it has the keys, Tab goes on from the card being read.
+- Each card that asks for a drawing ends with a button that hands its chart the arrow keys. Tab goes on from that button, and Shift+Tab returns to it. The months' cards have nothing to press, so they're read by scrolling, as with Space, and Tab passes over them. If a chart is scrolled away while it has the keys, Tab goes on from the card being read, starting with that card's own buttons.
+- A mouse or a finger never gives a chart the keys, and takes them away if it had them. Keys then scroll the page, and Tab goes on from the card being read, in the same way.
 - A prediction belongs to the twelve sales that were showing when it was last drawn on, and drawing on any month moves all of it. While other sales show, it has no score, and its line is drawn only beside its own card. That card and the verdict offer to bring its sales back, which Back undoes.
 - "It stays at 8%" and "Rub it out" have no undo.
 - A prediction that an earlier version of the page saved has no sales. It's treated in the same way until it's drawn on, but has none to bring back.

@@ -1,6 +1,6 @@
 // A reader who has no mouse.
 import test_tabs { BoundingBox, BrowserTab, css, open_blank_tab, open_tab, wait }
-import ./helpers { sales_shown, scroll_to_step }
+import ./helpers { hand_keys, sales_shown, scroll_to_step }
 
 with test_tabs
 
@@ -109,20 +109,21 @@ test "in a window of any shape, Tab and Shift+Tab keep to the page's order, with
   }
 }
 
-test "Tab goes on from the card being read, when a chart has been clicked or scrolled away from" {
-  set_time_limit(120s)
+test "Tab goes on from the card being read, when a chart has been clicked or given the keys" {
+  set_time_limit(240s)
+  is_clicked = each(true, false)
   (chart_at, reading, next_stop) = each(
-    ("sales", "sales", "#step-guess"),
+    ("sales", "sales", if is_clicked { "#step-sales" } else { "#step-guess" }),
     ("sales", "guess", "#step-guess"),
     ("guess", "play", "#step-play"),
     ("guess", "sales", "#step-sales"),
     ("guess", "10", "#step-play"),
     ("play", "verdict", "#step-play"),
-    ("play", "play", "#ledger"),
+    ("play", "play", if is_clicked { "#step-play" } else { "#ledger" }),
   )
   tab = open_in_window(1280, 800)
   scroll_to_step(tab, chart_at)
-  tab.click(css("#stage .pad"))
+  if is_clicked { tab.click(css("#stage .pad")) } else { hand_keys(tab, chart_at) }
   scroll_to_step(tab, reading)
   wait(2s)
   expect tab.count(css("#step-{reading}.current")) == 1

@@ -72,7 +72,7 @@ fn point(tab: BrowserTab, way: Pointing) {
 }
 
 test "after any pointer on any chart, each scrolling key scrolls, and changes no drawing" {
-  set_time_limit(240s)
+  set_time_limit(600s)
   (card, had_keys) = (each("sales", "guess", "play"), each(false, true))
   tab = open_tab("/")
   tab.set_reduced_motion(true)

@@ -1,5 +1,5 @@
 // A surface over the months of 2027, to draw on with a pointer or the arrow keys. It isn't a stop
-// for Tab, so whoever draws it also has to offer a way to focus it.
+// for Tab, and a pointer doesn't focus it, so whoever draws it also has to offer a way to.
 import ../rules/calendar { FutureMonth, first_future_month, last_month }
 import ../rules/stroke { Mark, Scale }
 import ./plot
@@ -83,6 +83,7 @@ pub view Pad(
       aria-valuemax={scale.top}
       aria-valuenow={@value else start}
       aria-valuetext="{calendar.name(@month)}: {@reading}"
+      on.mousedown={event.prevent_default()}
       on.pointerdown={put_down(event)}
       on.pointermove={move(event)}
       on.pointerup={lift(event)}

@@ -31,11 +31,14 @@ pub action give_to_chart(step: Step) {
   document.element("#stage .pad").focus(prevent_scroll: true, focus_visible: true)
 }
 
+// Takes the keys from a chart, or from whatever else had them, so that they scroll the page.
+pub fn give_to_stage() { document.element(".pinned").focus(prevent_scroll: true) }
+
 // Moves the focus just before the browser acts on Tab, which then goes on from the card being read.
 pub fn leave_stage(event: KeyEvent) {
   if event.key != "Tab" { return }
 
-  // The stage itself has the focus once a chart has been scrolled away.
+  // The stage itself has the focus once a chart has been drawn on by pointer, or scrolled away.
   if event.target_is_self { return give_to_card(steps.current) }
   document.element("#{steps.current.id()} .to-chart").focus(prevent_scroll: not event.shift)
   if event.shift { event.prevent_default() }
