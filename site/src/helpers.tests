@@ -1,4 +1,4 @@
-import test_tabs { BrowserTab, css, open_tab, wait }
+import test_tabs { BrowserTab, css, open_blank_tab, open_tab, wait }
 import ./rules/calendar
 import ./rules/company { Plan }
 import ./rules/link
@@ -24,6 +24,32 @@ pub fn with_another_future(plan: Plan, viewed: Int) -> Plan {
 }
 
 pub fn open_with_sales(plan: Plan) -> BrowserTab { open_tab("/?sales={link.write(plan)}") }
+
+pub fn open_in_window(width: Int, height: Int) -> BrowserTab {
+  tab = open_blank_tab()
+  tab.resize(width, height)
+  tab.visit("/")
+  tab
+}
+
+pub fn focused(tab: BrowserTab) -> Text {
+  if tab.count(css(":focus")) == 0 { "" } else { tab.name_of(css(":focus")) }
+}
+
+// Presses Enter on a button that offers the arrow keys, and Tab anywhere else.
+pub fn go_onward(tab: BrowserTab) {
+  tab.press(if focused(tab).ends_with("with the arrow keys") { "enter" } else { "tab" })
+}
+
+// It doesn't wait for the page to finish scrolling, as a quick reader wouldn't.
+pub fn go_on_to(tab: BrowserTab, name: Str) {
+  for _ in 0..12 {
+    go_onward(tab)
+    if focused(tab) == name { break }
+  }
+
+  expect focused(tab) == name
+}
 
 // Scrolls, as a reader would, until a step's card is being read. The wheel is turned over the
 // stage.

@@ -1,6 +1,9 @@
 import random
 import test_tabs { BrowserTab, css, open_blank_tab, open_tab, wait }
-import ./helpers { draw, expect_sales, names, sales_shown, scroll_to_step }
+import ./helpers {
+  draw, draw_ramp, expect_sales, focused, go_on_to, names, opening, ramp, sales_shown,
+  scroll_to_step,
+}
 
 with test_tabs
 
@@ -54,6 +57,50 @@ test "a sketch that a stray stroke on a shape has replaced can be got back" {
   for _ in 0..2 { tab.back() }
   expect sales_shown(tab) == sketched
   expect tab.texts(css(`#step-sales [aria-pressed="true"]`)) == ["My sketch"]
+}
+
+// Goes by Tab to "Try another year", and takes the keys there.
+fn take_keys_again(tab: BrowserTab) {
+  for _ in 0..20 {
+    if focused(tab) != "Draw new sales with the arrow keys" { tab.press("tab") }
+  }
+
+  tab.press("enter")
+  expect tab.is_focused("Sales in 2027")
+}
+
+test "Back undoes a key pressed at another card, and not the drag before it" {
+  set_time_limit(120s)
+  tab = open_tab("/")
+  scroll_to_step(tab, "sales")
+  draw_ramp(tab)
+  take_keys_again(tab)
+  for key in List.filled(11, "left") + ["pagedown"] { tab.press(key) }
+  lowered: Plan = [500] + ramp[1..]
+  expect_sales(tab, lowered)
+  tab.back()
+  expect_sales(tab, ramp)
+  expect tab.texts(css(`#step-play [aria-pressed="true"]`)) == ["My sketch"]
+  tab.back()
+  expect_sales(tab, opening)
+  for later in [ramp, lowered] {
+    tab.forward()
+    expect_sales(tab, later)
+  }
+}
+
+test "with the keyboard alone, Back undoes the keys pressed at one card at a time" {
+  set_time_limit(120s)
+  tab = open_tab("/")
+  go_on_to(tab, "Sales in 2027")
+  for key in ["up", "up"] { tab.press(key) }
+  take_keys_again(tab)
+  for key in List.filled(11, "left") + ["right", "down"] { tab.press(key) }
+  expect_sales(tab, [2300, 2850] + opening[2..])
+  tab.back()
+  expect_sales(tab, [2300] + opening[1..])
+  tab.back()
+  expect_sales(tab, opening)
 }
 
 test "a reload while a shape is being tried doesn't lose the reader's own sketch" {
