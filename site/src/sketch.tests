@@ -1,7 +1,7 @@
 import random
 import test_tabs { BrowserTab, css, open_blank_tab, open_tab, wait }
 import ./helpers {
-  draw, draw_ramp, expect_sales, focused, go_on_to, names, opening, ramp, sales_shown,
+  draw, draw_ramp, expect_sales, focused, go_on_to, hand_keys, names, opening, ramp, sales_shown,
   scroll_to_step,
 }
 
@@ -186,6 +186,91 @@ test "whatever the reader does, the page and its address agree, and Back finds a
 
   expect at > 0
   for earlier in reverse history[..at] {
+    tab.back()
+    expect_sales(tab, earlier)
+  }
+}
+
+// In the last two, a finger brushes the card partway through.
+type Drawing =
+  | drag
+  | slide
+  | tap
+  | keys
+  | clicked_shape
+  | keyed_shape
+  | brushed_slide
+  | brushed_keys
+
+fn brush_card(tab: BrowserTab) {
+  tab.finger_down(css("#step-sales h2"), 10.0, 10.0, finger: 2)
+  tab.cancel_touch()
+}
+
+// Changes the sales. Drawings that follow each other need different `turn`s, from 0 to 15.
+fn make(tab: BrowserTab, drawing: Drawing, turn: Int) {
+  (pad, height) = (css("#stage .pad"), F64(10 + turn * 5))
+  match drawing {
+    :drag => draw(tab, pad, [(0, height), (3, height), (6, height)])
+    :slide | :brushed_slide => {
+      tab.finger_down(pad, 0.5, 100.0 - height)
+      tab.finger_move(pad, 3.5, 100.0 - height)
+      if drawing == :brushed_slide { tab.finger_down(css("#step-sales h2"), 9.0, 9.0, finger: 2) }
+      tab.finger_move(pad, 6.5, 100.0 - height)
+      tab.finger_up()
+      if drawing == :brushed_slide { tab.finger_up(2) }
+    }
+    :tap => {
+      tab.finger_down(pad, 0.5, 100.0 - height)
+      tab.finger_up()
+    }
+    :keys | :brushed_keys => {
+      hand_keys(tab, "sales")
+      tab.press("down")
+      if drawing == :brushed_keys { brush_card(tab) }
+      for key in ["right", "down"] { tab.press(key) }
+    }
+    :clicked_shape | :keyed_shape => {
+      shape = css("#step-sales button", text: Shape.all[1 + turn % 3].label)
+      if drawing == :clicked_shape { tab.click(shape) } else { tab.press_in(shape, "enter") }
+    }
+  }
+}
+
+test "whichever drawing follows which, each Back undoes just one, and each Forward redoes one" {
+  set_time_limit(600s)
+  first = Drawing.all[each(0..Drawing.all.size)]
+  tab = open_tab("/")
+  scroll_to_step(tab, "sales")
+  var history = [tab.address()].map(address => address)
+  for turn, drawing in Drawing.all.flat_map(second => [first, second]) {
+    make(tab, drawing, turn)
+    wait(1s)
+    expect tab.address() != history.last()
+    history.push(tab.address())
+  }
+
+  for earlier in reverse history[..history.size - 1] {
+    tab.back()
+    expect tab.address() == earlier
+  }
+
+  for later in history[1..] {
+    tab.forward()
+    expect tab.address() == later
+  }
+}
+
+test "keys pressed after Back are a new drawing, though the chart has kept them" {
+  tab = open_tab("/")
+  scroll_to_step(tab, "sales")
+  draw_ramp(tab)
+  hand_keys(tab, "sales")
+  tab.press("up")
+  tab.back()
+  tab.press("down")
+  expect_sales(tab, ramp[..11] + [4450])
+  for earlier in [ramp, opening] {
     tab.back()
     expect_sales(tab, earlier)
   }
