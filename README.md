@@ -2,7 +2,7 @@
 
 A web page about why a hundred-night trial makes a mattress company's return rate look low while it grows, and alarming when it stops.
 
-Scroll down. You draw next year's sales and predict the rate, by dragging or with the arrow keys. Then each month's buyers send their mattresses back as you scroll. A triangle of purchase month against return month shows why the headline moved, a slider opens the books on any month's end, and a switch shows just the last six months. Forecasts fill in the rest of the triangle, and are checked a month later. Last, you spoil one month's mattresses, see which of three measures notices first, and can open that company's books to see why. Your sales are kept in the page's address, so you can share them, and Back undoes a change to them.
+Scroll down. You draw next year's sales and predict the rate, by dragging or with the arrow keys. Then each month's buyers send their mattresses back as you scroll. A triangle of purchase month against return month shows why the headline moved, a slider opens the books on any month's end, and a switch shows just the last six months. Forecasts fill in the rest of the triangle, and are checked a month later. Last, you spoil one month's mattresses, see which of three measures notices first, and can open that company's books to see why. Your sales are kept in the page's address, so you can share them, and Back undoes your latest drawing of them.
 
     stet run --watch                    # serves it at http://127.0.0.1:8080
     stet prove --thorough               # proves the claims
@@ -93,6 +93,7 @@ The brief leaves these open, and the owner has settled some of them.
 - A measure *notices* the bad month when it goes over 18% and wouldn't have without it. The bad month is only in the last chapter, so the story above it stays true. Neither a reload nor a link keeps it.
 - Each card that asks for a drawing ends with a button that hands its chart the arrow keys. Tab goes on from that button, and Shift+Tab returns to it. The months' cards have nothing to press, so they're read by scrolling, as with Space, and Tab passes over them. If a chart is scrolled away while it has the keys, Tab goes on from the card being read, starting with that card's own buttons.
 - A mouse or a finger never gives a chart the keys, and takes them away if it had them. Keys then scroll the page, and Tab goes on from the card being read, in the same way.
+- Back undoes one drawing of the sales. That's one stroke, one shape, or the keys pressed from when the chart is given them until it loses them, as it also does to another window. Keys pressed after Back or Forward are a new drawing.
 - A prediction belongs to the twelve sales that were showing when it was last drawn on, and drawing on any month moves all of it. While other sales show, it has no score, and its line is drawn only beside its own card. That card and the verdict offer to bring its sales back, which Back undoes.
 - "It stays at 8%" and "Rub it out" have no undo.
 - A prediction that an earlier version of the page saved has no sales. It's treated in the same way until it's drawn on, but has none to bring back.

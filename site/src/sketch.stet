@@ -50,18 +50,32 @@ task follow_address {
   if not Shape.all.any(shape => shape.plan() == @plan) { @saved_sketch.set(@plan) }
 }
 
-// Changes that have the same name, such as those of one stroke, are undone together.
-fn change_plan(changed: Plan, name: Str = "") {
-  if changed != @plan { router.step("?sales={link.write(changed)}", name: name) }
+// Back undoes one drawing, so its first change is a step and the others replace that step. The
+// router's named steps won't do, since they end whenever a pointer is pressed anywhere.
+var has_drawing_stepped = false
+
+pub fn begin_drawing() { @has_drawing_stepped = false }
+
+fn change_plan(changed: Plan) {
+  if changed == @plan { return }
+  address: Href = "?sales={link.write(changed)}"
+  is_continued = @has_drawing_stepped and router.arrival != :back_forward
+  if is_continued { router.replace(address) } else { router.step(address) }
+  @has_drawing_stepped = true
 }
 
 pub fn draw_sales(marks: [Mark]) {
   var drawn = @plan
   for mark in marks { drawn[mark.month - first_future_month] = mark.value }
-  change_plan(drawn, name: "stroke")
+  change_plan(drawn)
 }
 
-pub fn use_plan(plan: Plan) { change_plan(plan) }
+// A shape is a drawing by itself, even if it's chosen in the middle of a stroke.
+pub fn use_plan(plan: Plan) {
+  begin_drawing()
+  change_plan(plan)
+  begin_drawing()
+}
 
 pub fn draw_prediction(marks: [Mark]) {
   var drawn = @prediction.guess

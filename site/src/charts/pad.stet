@@ -8,6 +8,7 @@ import ./plot
 data Pen { pointer: Int, at: Mark }
 
 // `values` has one entry for each month of 2027, and the keys start a blank one at `start`.
+// `on.begin` comes before each drawing, which is a stroke, or the keys pressed until it loses them.
 pub view Pad(
   label: Str,
   scale: Scale,
@@ -15,6 +16,7 @@ pub view Pad(
   start: Int = 0,
   unit: Str = "",
   hint: Str = "",
+  on.begin,
   on.draw: List<Mark>,
   ...div,
 ) {
@@ -32,6 +34,7 @@ pub view Pad(
     mark = mark_under(event)
     @pen = Pen { pointer: event.id, at: mark }
     @month = mark.month
+    on.begin()
     on.draw([mark])
   }
 
@@ -88,6 +91,7 @@ pub view Pad(
       on.pointermove={move(event)}
       on.pointerup={lift(event)}
       on.pointercancel={lift(event)}
+      on.focus={on.begin()}
       on.keydown={press(event)}
     >
       <rect class="cursor" x={@month - first_future_month} width="1" height="100"/>
