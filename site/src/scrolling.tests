@@ -1,5 +1,5 @@
 // Trying to scroll never changes the reader's sales or her prediction.
-import test_tabs { BrowserTab, css, open_tab, wait }
+import test_tabs { BrowserTab, css, open_blank_tab, open_tab, wait }
 import ./helpers { draw, draw_ramp, expect_sales, hand_keys, names, opening, ramp, scroll_to_step }
 import ./rules/company { Plan }
 
@@ -87,4 +87,59 @@ test "after any pointer on any chart, each scrolling key scrolls, and changes no
       expect (scrolled(tab) - before) * direction > 0.0
     }
   }
+}
+
+fn open_on_phone(card: Str) -> BrowserTab {
+  tab = open_blank_tab()
+  tab.add_touch_screen()
+  tab.resize(390, 664)
+  tab.visit("/")
+  go_to(tab, card)
+  tab
+}
+
+// Scrolls to where a link to the card would.
+fn go_to(tab: BrowserTab, card: Str) {
+  below_stage = tab.bounding_box(css("#stage")).height + 15.0
+  tab.scroll_by(css("#stage .date"), 0.0, tab.bounding_box(css("#step-{card}")).y - below_stage)
+  wait(1s)
+  expect tab.count(css("#step-{card}.current")) == 1
+}
+
+// Moves a finger through points, which are as for `draw`.
+fn touch(tab: BrowserTab, points: [(Int, F64)]) {
+  for i, (column, height) in points {
+    (x, y) = (F64(column) + 0.5, 100.0 - height)
+    if i == 0 { tab.finger_down(pad(), x, y) } else { tab.finger_move(pad(), x, y) }
+  }
+
+  tab.finger_up()
+  wait(1s)
+}
+
+test "a swipe up from the prediction scrolls and leaves it alone, and a tap changes one month" {
+  tab = open_on_phone("guess")
+  touch(tab, [(0, 30.0), (11, 90.0)])
+  (drawn, before) = (predicted(tab), scrolled(tab))
+  expect drawn.size == 12 and (drawn[0], drawn[9], drawn[11]) == (9, 24, 27)
+  touch(tab, [(9, 50.0), (9, 150.0)])
+  expect predicted(tab) == drawn
+  expect scrolled(tab) > before + 50.0
+  go_to(tab, "guess")
+  touch(tab, [(9, 66.7)])
+  expect predicted(tab) == drawn[..9] + [20] + drawn[10..]
+}
+
+test "a swipe up from the sales scrolls, but a finger that starts sideways can go on upward" {
+  tab = open_on_phone("sales")
+  before = scrolled(tab)
+  touch(tab, [(5, 20.0), (5, 90.0)])
+  expect tab.address() == "/" and tab.count("My sketch") == 0
+  expect_sales(tab, opening)
+  expect scrolled(tab) > before + 50.0
+  go_to(tab, "sales")
+  touch(tab, [(0, 20.0), (2, 20.0), (2, 80.0)])
+  expect_sales(tab, [1000, 1000, 4000] + opening[3..])
+  tab.back()
+  expect_sales(tab, opening)
 }
