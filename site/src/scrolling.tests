@@ -143,3 +143,63 @@ test "a swipe up from the sales scrolls, but a finger that starts sideways can g
   tab.back()
   expect_sales(tab, opening)
 }
+
+type Outcome = nothing | draws | scrolls | both
+
+table outcome_of(has_drawn: Bool, has_scrolled: Bool) -> Outcome {
+  false | false => :nothing
+  true  | false => :draws
+  false | true  => :scrolls
+  true  | true  => :both
+}
+
+// Puts a finger on the middle of the chart, and moves it through points that are pixels from there.
+fn outcome(tab: BrowserTab, card: Str, path: [(F64, F64)]) -> Outcome {
+  go_to(tab, card)
+
+  // After this, anything that's drawn from the middle of the chart is a change.
+  draw(tab, pad(), [(0, 5.0), (11, 5.0)])
+  (box, drawn, before) = (tab.bounding_box(pad()), kept(tab), scrolled(tab))
+
+  // The stage's own coordinates stay good if the chart goes while the finger is down.
+  (x, y) = (box.x + box.width / 2.0, box.y + box.height / 2.0)
+  tab.finger_down(css("#stage"), x, y)
+  for (right, down) in path { tab.finger_move(css("#stage"), x + right, y + down) }
+  tab.finger_up()
+  wait(1s)
+  outcome_of(kept(tab) != drawn, scrolled(tab) != before)
+}
+
+test "on every chart, how a finger starts decides whether it draws or scrolls, and it never does both" {
+  set_time_limit(600s)
+  card = each("sales", "guess", "play")
+  tab = open_on_phone(card)
+  expect outcome(tab, card, []) == :draws
+  for sign in [1.0, -1.0] {
+    (near, far) = (sign * 12.0, sign * 60.0)
+
+    // A fingertip often slips a little, as it taps or sets off.
+    slip = sign * 4.0
+    expect outcome(tab, card, [(0.0, slip)]) == :draws
+    expect outcome(tab, card, [(slip, 0.0), (slip, far)]) == :scrolls
+    for drift in [-25.0, 0.0, 25.0] {
+      expect outcome(tab, card, [(drift, far), (90.0, far)]) == :scrolls
+      expect outcome(tab, card, [(far, drift), (far, -90.0)]) == :draws
+    }
+
+    // These turn before the browser has made up its own mind.
+    expect outcome(tab, card, [(near, 0.0), (near, far)]) == :draws
+    expect outcome(tab, card, [(0.0, near), (far, near)]) is :scrolls | :nothing
+    for across in [55.0, 60.0, 65.0] {
+      expect outcome(tab, card, [(across, far)]) is :draws | :scrolls
+    }
+  }
+}
+
+test "the mouse draws straight up and down" {
+  tab = open_tab("/")
+  scroll_to_step(tab, "sales")
+  draw(tab, pad(), [(0, 20.0), (0, 80.0)])
+  draw(tab, pad(), [(1, 80.0), (1, 20.0)])
+  expect_sales(tab, [4000, 1000] + opening[2..])
+}
