@@ -34,7 +34,8 @@ test "a stroke that leaves the chart stops at nothing sold, and that month has n
 
 test "a touch that's interrupted keeps what was drawn, and isn't joined to the next" {
   tab = open_at_sales()
-  tab.finger_down(stage_pad(), 0.5, 80.0)
+  tab.finger_down(stage_pad(), 0.2, 80.0)
+  tab.finger_move(stage_pad(), 0.8, 80.0)
   tab.cancel_touch()
   tab.point_at(stage_pad(), 5.5, 80.0)
   expect tab.attribute(stage_pad(), "aria-valuetext") == "June: 4,100"
@@ -44,7 +45,8 @@ test "a touch that's interrupted keeps what was drawn, and isn't joined to the n
 
 test "two fingers don't draw a line between them" {
   tab = open_at_sales()
-  tab.finger_down(stage_pad(), 0.5, 80.0)
+  tab.finger_down(stage_pad(), 0.2, 80.0)
+  tab.finger_move(stage_pad(), 0.8, 80.0)
   tab.finger_down(stage_pad(), 3.5, 80.0, finger: 2)
   tab.finger_move(stage_pad(), 0.6, 70.0)
   tab.finger_up()

@@ -157,9 +157,12 @@ table outcome_of(has_drawn: Bool, has_scrolled: Bool) -> Outcome {
 fn outcome(tab: BrowserTab, card: Str, path: [(F64, F64)]) -> Outcome {
   go_to(tab, card)
 
-  // After this, anything that's drawn from the middle of the chart is a change.
-  draw(tab, pad(), [(0, 5.0), (11, 5.0)])
-  (box, drawn, before) = (tab.bounding_box(pad()), kept(tab), scrolled(tab))
+  // No path ends at this height, so whatever one draws is a change.
+  draw(tab, pad(), [(0, 25.0), (11, 25.0)])
+  (box, drawn) = (tab.bounding_box(pad()), kept(tab))
+
+  // New sales change the height of the cards above, so scrolling is judged by this card's place.
+  before = tab.bounding_box(css("#step-{card}")).y
 
   // The stage's own coordinates stay good if the chart goes while the finger is down.
   (x, y) = (box.x + box.width / 2.0, box.y + box.height / 2.0)
@@ -167,7 +170,7 @@ fn outcome(tab: BrowserTab, card: Str, path: [(F64, F64)]) -> Outcome {
   for (right, down) in path { tab.finger_move(css("#stage"), x + right, y + down) }
   tab.finger_up()
   wait(1s)
-  outcome_of(kept(tab) != drawn, scrolled(tab) != before)
+  outcome_of(kept(tab) != drawn, not tab.bounding_box(css("#step-{card}")).y.is_near(before, 1.5))
 }
 
 test "on every chart, how a finger starts decides whether it draws or scrolls, and it never does both" {
@@ -194,6 +197,21 @@ test "on every chart, how a finger starts decides whether it draws or scrolls, a
       expect outcome(tab, card, [(across, far)]) is :draws | :scrolls
     }
   }
+}
+
+test "two fingers that swipe up together scroll the page too" {
+  tab = open_on_phone("sales")
+  before = scrolled(tab)
+  for finger in 1..=2 {
+    tab.finger_down(pad(), F64(finger * 4), 90.0, finger: finger)
+  }
+
+  for y in [80.0, 70.0, 60.0, 50.0, 40.0, 30.0, 20.0, 10.0] {
+    for finger in 1..=2 { tab.finger_move(pad(), F64(finger * 4), y, finger: finger) }
+  }
+
+  for finger in 1..=2 { tab.finger_up(finger) }
+  expect tab.address() == "/" and scrolled(tab) > before
 }
 
 test "the mouse draws straight up and down" {

@@ -2,7 +2,7 @@
   position: absolute; top: 0; right: 0; width: calc(100% * 12 / 18); height: 100%;
   border-radius: 6px 6px 0 0; outline: 2px dashed color-mix(in srgb, currentColor 55%, transparent); outline-offset: 0;
   background: color-mix(in srgb, currentColor 6%, transparent);
-  cursor: crosshair; touch-action: none; user-select: none;
+  cursor: crosshair; touch-action: pan-y pinch-zoom; user-select: none;
 }
 .pad:focus-visible { outline: 2px solid currentColor }
 

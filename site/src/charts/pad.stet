@@ -4,8 +4,9 @@ import ../rules/calendar { FutureMonth, first_future_month, last_month }
 import ../rules/stroke { Mark, Scale }
 import ./plot
 
-// Only the pointer that began a stroke can go on with it.
-data Pen { pointer: Int, at: Mark }
+// Only the pointer that began a stroke can go on with it. A finger or a stylus may be there to
+// scroll, so until that's known it draws nothing, and has the place in the window where it `landed`.
+data Pen { pointer: Int, at: Mark, landed: (F64, F64)? = none }
 
 // `values` has one entry for each month of 2027, and the keys start a blank one at `start`.
 // `on.begin` comes before each drawing, which is a stroke, or the keys pressed until it loses them.
@@ -29,19 +30,36 @@ pub view Pad(
     scale.mark_at(event.x / event.width, 1.0 - event.y / event.height)
   }
 
+  fn begin_stroke(pointer: Int, mark: Mark) {
+    @pen = Pen { pointer, at: mark }
+    on.begin()
+    on.draw([mark])
+  }
+
   fn put_down(event: PointerEvent) {
     if event.button != 0 { return }
     mark = mark_under(event)
-    @pen = Pen { pointer: event.id, at: mark }
     @month = mark.month
-    on.begin()
-    on.draw([mark])
+    if event.touch or event.pen {
+      @pen = Pen { pointer: event.id, at: mark, landed: (event.client_x, event.client_y) }
+    } else {
+      begin_stroke(event.id, mark)
+    }
   }
 
   fn move(event: PointerEvent) {
     mark = mark_under(event)
     if @pen is some(held) {
-      if held.pointer != event.id or held.at == mark { return }
+      if held.pointer != event.id { return }
+      if held.landed is some((x, y)) {
+        match stroke.gesture_of(event.client_x - x, event.client_y - y) {
+          :tap => return
+          :stroke => begin_stroke(event.id, held.at)
+          :scroll => return let_go(event)
+        }
+      }
+
+      if held.at == mark { return }
       on.draw(scale.line(held.at, mark))
       @pen = Pen { pointer: event.id, at: mark }
     }
@@ -50,6 +68,14 @@ pub view Pad(
   }
 
   fn lift(event: PointerEvent) {
+    if @pen is some(held) and held.pointer == event.id and held.landed is not none {
+      begin_stroke(event.id, held.at)
+    }
+
+    let_go(event)
+  }
+
+  fn let_go(event: PointerEvent) {
     if @pen?.pointer == event.id { @pen = none }
   }
 
@@ -90,7 +116,9 @@ pub view Pad(
       on.pointerdown={put_down(event)}
       on.pointermove={move(event)}
       on.pointerup={lift(event)}
-      on.pointercancel={lift(event)}
+      on.pointercancel={let_go(event)}
+      // The browser judges a finger's direction for itself, and mustn't scroll with one that's drawing.
+      on.touchmove={if @pen is some(held) and held.landed is none { event.prevent_default() }}
       on.focus={on.begin()}
       on.keydown={press(event)}
     >

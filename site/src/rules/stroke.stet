@@ -32,3 +32,14 @@ pub fn Scale.line(self, from: Mark, to: Mark) -> List<Mark> {
 
   marks
 }
+
+// A finger that stays within this many pixels of where it landed is tapping.
+const slip = 10.0
+
+pub type Gesture = tap | stroke | scroll
+
+// What a finger is doing, going by how many pixels it has moved since it landed.
+pub fn gesture_of(right: F64, down: F64) -> Gesture {
+  if right * right + down * down < slip * slip { return :tap }
+  if right.abs() > down.abs() { :stroke } else { :scroll }
+}

@@ -15,3 +15,7 @@ test "a stroke within one month leaves the value where the pen ended" {
   end = Mark { month: 7, value: 50 }
   expect scale.line(Mark { month: 7, value: 1000 }, end) == [end]
 }
+
+expect gesture_of(0.0, 0.0) == :tap and gesture_of(-7.0, 7.0) == :tap
+expect gesture_of(10.0, 0.0) == :stroke and gesture_of(-9.0, 8.0) == :stroke
+expect gesture_of(0.0, -10.0) == :scroll and gesture_of(8.0, 8.0) == :scroll
