@@ -93,7 +93,7 @@ The brief leaves these open, and the owner has settled some of them.
 - A measure *notices* the bad month when it goes over 18% and wouldn't have without it. The bad month is only in the last chapter, so the story above it stays true. Neither a reload nor a link keeps it.
 - Each card that asks for a drawing ends with a button that hands its chart the arrow keys. Tab goes on from that button, and Shift+Tab returns to it. The months' cards have nothing to press, so they're read by scrolling, as with Space, and Tab passes over them. If a chart is scrolled away while it has the keys, Tab goes on from the card being read, starting with that card's own buttons.
 - A mouse or a finger never gives a chart the keys, and takes them away if it had them. Keys then scroll the page, and Tab goes on from the card being read, in the same way.
-- On both charts, a finger that starts by moving up or down scrolls the page, and draws nothing. A tap draws, and so does a finger that starts sideways, wherever it goes next. A diagonal start may do either. The start is the first 10 pixels, and a finger that stays within them is tapping. A stylus can scroll too, so it counts as a finger. The mouse draws in any direction.
+- On both charts, a finger that starts by moving up or down scrolls the page, and draws nothing. A tap draws, and so does a finger that starts sideways, wherever it goes next. A diagonal start may do either. The start is the first 10 pixels, and a finger that stays within them is tapping. One that lands while the page is still coasting only stops it. A stylus can scroll too, so it counts as a finger. The mouse draws in any direction.
 - Back undoes one drawing of the sales. That's one stroke, one shape, or the keys pressed from when the chart is given them until it loses them, as it also does to another window. Keys pressed after Back or Forward are a new drawing.
 - A prediction belongs to the twelve sales that were showing when it was last drawn on, and drawing on any month moves all of it. While other sales show, it has no score, and its line is drawn only beside its own card. That card and the verdict offer to bring its sales back, which Back undoes.
 - "It stays at 8%" and "Rub it out" have no undo.

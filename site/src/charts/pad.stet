@@ -1,5 +1,6 @@
 // A surface over the months of 2027, to draw on with a pointer or the arrow keys. It isn't a stop
 // for Tab, and a pointer doesn't focus it, so whoever draws it also has to offer a way to.
+import browser
 import ../rules/calendar { FutureMonth, first_future_month, last_month }
 import ../rules/stroke { Mark, Scale }
 import ./plot
@@ -117,6 +118,8 @@ pub view Pad(
       on.pointermove={move(event)}
       on.pointerup={lift(event)}
       on.pointercancel={let_go(event)}
+      // A touch that can't be canceled has landed on a page that's still coasting, to stop it.
+      on.touchstart={if browser.event_of(event.handle)?.cancelable == false { @pen = none }}
       // The browser judges a finger's direction for itself, and mustn't scroll with one that's drawing.
       on.touchmove={if @pen is some(held) and held.landed is none { event.prevent_default() }}
       on.focus={on.begin()}
