@@ -2,7 +2,7 @@
 // What the charts show in a contrast theme, which a test in Stet can neither turn on nor see.
 import assert from "node:assert/strict";
 import { withChromium } from "./support/chromium.mjs";
-import { addStyles, inkOf } from "./support/pictures.mjs";
+import { addStyles, effectOf, inkOf } from "./support/pictures.mjs";
 
 // These run in the page.
 async function scrollTo(selector, block = "center") {
@@ -22,14 +22,36 @@ async function slideTo(name, value) {
   await new Promise(requestAnimationFrame);
 }
 
+// A mark is whatever paints and has no words. This gives one of each kind its name, in `data-mark`.
+function findMarks(scope) {
+  const paint = element => ["", "::before"].map(part => {
+    const { backgroundColor, backgroundImage, boxShadow, borderWidth } = getComputedStyle(element, part);
+    return `${backgroundColor} ${backgroundImage} ${boxShadow} ${borderWidth}`;
+  }).join();
+  const marks = new Map();
+  for (const element of document.querySelectorAll("[data-mark]")) delete element.dataset.mark;
+  for (const element of document.querySelectorAll(scope)) {
+    const { width, height } = element.getBoundingClientRect();
+    const shows = width >= 2 && height >= 2 && element.checkVisibility({ opacityProperty: true });
+    const paints = element instanceof SVGGeometryElement || paint(element) !== paint(document.head);
+    const kind = `${element.parentElement.closest("[class]").classList[0]} ${[element.localName, ...element.classList].join(".")}`;
+    if (shows && paints && element.textContent === "") marks.set(kind, element);
+  }
+
+  for (const [kind, element] of marks) element.dataset.mark = kind;
+  return [...marks.keys()];
+}
+
+function setTheme(tab, scheme, forced) {
+  const media = { "forced-colors": forced, "prefers-color-scheme": scheme, "prefers-reduced-motion": "reduce" };
+  return tab.send("Emulation.setEmulatedMedia", { features: Object.entries(media).map(([name, value]) => ({ name, value })) });
+}
+
 // It's August 31, 2027 in the race, with May spoiled.
 async function openInTheme(openTab, scheme) {
-  const media = { "forced-colors": "active", "prefers-color-scheme": scheme, "prefers-reduced-motion": "reduce" };
-  const tab = await openTab({ media });
+  const tab = await openTab();
+  await setTheme(tab, scheme, "active");
   await addStyles(tab, "* { transition: none !important }");
-
-  // A mark that has lost its color would still show as a gap in these lines.
-  await addStyles(tab, "main :is(.gridline, .plot, .bars) { border-style: none !important }");
   await tab.run(press, "Spoil May");
   await tab.run(slideTo, "Date of the race", 13);
   return tab;
@@ -67,9 +89,65 @@ async function checkAugust(tab) {
   await expectShown(tab, "#timing .bars div", 10);
 }
 
+// The marks are found in the page's own colors, and not listed, so that a new one is checked too.
+async function missingMarks(tab, scheme) {
+  const missing = [];
+  for (const [place, scope] of [
+    ["#step-guess", "#stage figure *"],
+    ["#step-verdict", "#stage figure *"],
+    ["#race", ":is(#ledger, #race) :is(figure, .triangle, footer, .progress, .shapes) *"],
+  ]) {
+    await tab.run(scrollTo, place, "start");
+    await setTheme(tab, scheme, "none");
+    const kinds = await tab.run(findMarks, scope);
+    assert.ok(kinds.length > 10, `there should be marks at ${place}`);
+    await setTheme(tab, scheme, "active");
+    for (const kind of kinds) {
+      const mark = `[data-mark="${kind}"]`;
+      if (place === "#race") await tab.run(scrollTo, mark);
+      if ((await inkOf(tab, mark, -1))[0].most < 3) missing.push(kind);
+    }
+  }
+
+  return missing;
+}
+
+// Each of these has words, and a fill or an outline that says something more. Taking away the class
+// or the attribute has to change at least that share of its pixels.
+const states = [
+  ["#race .cell.in-column", "in-column", 0.1],
+  ["#race th.in-column", "in-column", 0.5],
+  ["#race .in-row", "in-row", 0.1],
+  ["#race .spoiled", "spoiled", 0.03],
+  ["#race .winner", "winner", 0.5],
+  ["#race .shapes [aria-pressed=true]", "aria-pressed", 0.05],
+  ["#race .months [aria-pressed=true]", "aria-pressed", 0.05],
+];
+
+async function missingStates(tab) {
+  const missing = [];
+  for (const [selector, state, least] of states) {
+    await tab.run(scrollTo, selector);
+    const [{ share }] = await effectOf(tab, selector, () => tab.run((selector, state) => {
+      const element = document.querySelector(selector);
+      element.classList.remove(state);
+      element.removeAttribute(state);
+    }, selector, state));
+    if (share < least) missing.push(selector);
+  }
+
+  return missing;
+}
+
+async function checkEveryMark(tab, scheme) {
+  for (const name of ["It stays at 8%", "Open the books"]) await tab.run(press, name);
+  assert.deepEqual([...await missingMarks(tab, scheme), ...await missingStates(tab)], []);
+}
+
 await withChromium(async openTab => {
   for (const scheme of ["light", "dark"]) {
     console.log(`In a ${scheme} theme`);
+    await checkEveryMark(await openInTheme(openTab, scheme), scheme);
     await checkAugust(await openInTheme(openTab, scheme));
   }
 });

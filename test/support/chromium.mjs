@@ -35,7 +35,7 @@ function connect(chromium) {
   });
 }
 
-async function openTab(sendToBrowser, origin, { width = 1280, height = 800, media = {}, touch = false }) {
+async function openTab(sendToBrowser, origin, { width = 1280, height = 800, touch = false } = {}) {
   const { targetId } = await sendToBrowser("Target.createTarget", { url: "about:blank" });
   const { sessionId } = await sendToBrowser("Target.attachToTarget", { targetId, flatten: true });
   const send = (method, params) => sendToBrowser(method, params, sessionId);
@@ -50,7 +50,6 @@ async function openTab(sendToBrowser, origin, { width = 1280, height = 800, medi
 
   await send("Emulation.setDeviceMetricsOverride", { width, height, deviceScaleFactor: 1, mobile: touch });
   await send("Emulation.setTouchEmulationEnabled", { enabled: touch });
-  await send("Emulation.setEmulatedMedia", { features: Object.entries(media).map(([name, value]) => ({ name, value })) });
   await send("Page.navigate", { url: origin });
   await run(async () => { while (!document.querySelector("#stage")) await new Promise(requestAnimationFrame) });
   return { send, run };

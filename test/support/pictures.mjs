@@ -16,12 +16,15 @@ async function contrastsBetween(pictures, boxes) {
   // This is WCAG's contrast ratio, which goes from 1 to 21.
   const linear = level => level <= 10 ? level / 3294.6 : ((level / 255 + 0.055) / 1.055) ** 2.4;
   const light = (data, at) => 0.2126 * linear(data[at]) + 0.7152 * linear(data[at + 1]) + 0.0722 * linear(data[at + 2]) + 0.05;
+
+  // Only ink counts, since a mark that has lost its color still makes a gap in a line behind it.
+  const isDark = matchMedia("(prefers-color-scheme: dark)").matches;
   return boxes.map(({ x, y, width, height }) => {
     const area = [Math.round(x), Math.round(y), Math.max(1, Math.round(width)), Math.max(1, Math.round(height))];
     const [one, other] = [first, second].map(pen => pen.getImageData(...area).data);
     let most = 1, strong = 0;
     for (let at = 0; at < one.length; at += 4) {
-      const ratio = light(one, at) / light(other, at), contrast = Math.max(ratio, 1 / ratio);
+      const contrast = isDark ? light(one, at) / light(other, at) : light(other, at) / light(one, at);
       most = Math.max(most, contrast);
       if (contrast >= 3) strong++;
     }
@@ -37,7 +40,7 @@ export async function addStyles(tab, rules) {
   }, rules);
 }
 
-// Compares the window before and after `change`, inside each match's box, less `inset` pixels all
+// Measures the ink that `change` takes away, inside each match's box, less `inset` pixels all
 // round. For each it gives the `most` contrast of any pixel, and the `share` that have 3 or more.
 export async function effectOf(tab, selector, change, inset = 0) {
   const picture = async () => (await tab.send("Page.captureScreenshot", { optimizeForSpeed: true })).data;
