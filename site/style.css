@@ -65,3 +65,16 @@ h1, h2, h3 { font-family: var(--font-heading); text-wrap: balance }
   .chapter { gap: 1rem; padding: 2rem 0.6rem }
   .prose { padding-inline: 0.5rem; font-size: 1rem }
 }
+
+/* A contrast theme would wipe out every fill, so the marks keep theirs, and use the theme's colors. */
+@media (forced-colors: active) {
+  :root {
+    --paper: Canvas; --sheet: Canvas; --ink: CanvasText; --soft-ink: CanvasText; --rule: GrayText;
+    --sales: CanvasText; --returns: CanvasText; --finished: CanvasText; --forecast: CanvasText;
+    --guess: LinkText; --bad: LinkText;
+  }
+
+  figure, .triangle, .progress, .swatch { forced-color-adjust: none }
+  .swatch.striped { box-shadow: inset 0 0 0 1px currentColor }
+  .swatch.guess-ink { border: 2px solid; border-radius: 50%; background: none }
+}

@@ -69,7 +69,7 @@ async function expectAugustsBars(tab, chart) {
   await expectShown(tab, `${chart} .sales-bar`, 18);
   const looks = (await inkOf(tab, `${chart} .sales-bar`, 2)).map(look);
   assert.deepEqual(looks, [...Array(10).fill("solid"), ...Array(4).fill("striped"), ...Array(4).fill("hollow")]);
-  assert.deepEqual((await inkOf(tab, `${chart} .swatch.sales-ink`)).map(look), ["striped"]);
+  assert.deepEqual((await inkOf(tab, `${chart} .swatch.sales-ink`, 2)).map(look), ["striped"]);
 }
 
 async function checkAugust(tab) {
@@ -116,7 +116,7 @@ async function missingMarks(tab, scheme) {
 // or the attribute has to change at least that share of its pixels.
 const states = [
   ["#race .cell.in-column", "in-column", 0.1],
-  ["#race th.in-column", "in-column", 0.5],
+  ["#race .headlines .in-column", "in-column", 0.5],
   ["#race .in-row", "in-row", 0.1],
   ["#race .spoiled", "spoiled", 0.03],
   ["#race .winner", "winner", 0.5],

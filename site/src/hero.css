@@ -28,3 +28,7 @@ svg { display: block; width: 100%; height: auto; overflow: visible }
   p { margin: 1rem 0 1.4rem; font-size: 1.05rem }
   svg { max-width: 34rem; justify-self: end; overflow: hidden }
 }
+
+@media (forced-colors: active) {
+  .mattress, .pillow, .blanket { stroke: CanvasText }
+}

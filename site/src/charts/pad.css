@@ -35,3 +35,9 @@
 @media (width < 24rem), (max-height: 34rem) and (max-width: 44rem) {
   .keys { left: -2.6rem }
 }
+
+@media (forced-colors: active) {
+  .pad { outline-color: currentColor; background: none }
+  .cursor { fill: none; stroke: currentColor; vector-effect: non-scaling-stroke }
+  .pad:is(:hover, :focus-visible) .cursor { opacity: 1 }
+}

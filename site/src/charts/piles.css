@@ -32,3 +32,7 @@ path { fill: none; stroke: currentColor; opacity: 0.28; vector-effect: non-scali
   .count { font-size: 0.56rem }
   .mattress { width: 12px; height: 5px }
 }
+
+@media (forced-colors: active) {
+  .pile, path { opacity: 0.6 }
+}

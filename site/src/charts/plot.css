@@ -34,3 +34,8 @@
   .axis .short { display: none }
   .axis .initial { display: inline }
 }
+
+/* A strong gridline at zero would swallow the lowest bars and piles. */
+@media (forced-colors: active) {
+  .gridline:first-child { border-color: transparent }
+}

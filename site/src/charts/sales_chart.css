@@ -5,3 +5,7 @@
   background: color-mix(in srgb, currentColor 10%, transparent);
   box-shadow: inset 0 0 0 1px color-mix(in srgb, currentColor 35%, transparent);
 }
+
+@media (forced-colors: active) {
+  .planned { background: none; box-shadow: inset 0 0 0 1px currentColor }
+}

@@ -81,3 +81,9 @@ th.in-column, table:not(.looking-ahead) .headlines .in-column { background: var(
   .in-column { --column: inset 1px 0 var(--chosen), inset -1px 0 var(--chosen) }
   .in-row > * { --row: inset 0 1px var(--ink), inset 0 -1px var(--ink) }
 }
+
+/* The shading stays faint, so that the figures keep their contrast. */
+@media (forced-colors: active) {
+  .cell { background-color: color-mix(in srgb, var(--returns) calc(12% + var(--strength) * 0.25), transparent) }
+  .cell:is(.strong, .zero), td.open { color: var(--ink) }
+}

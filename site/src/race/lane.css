@@ -34,3 +34,8 @@ small { color: var(--soft-ink); font-size: 0.75rem }
   /* So does "just over 18%", which would run off the chart in November. */
   .lane :global(.dot span) { width: max-content; max-width: 5.2em; line-height: 1.1; text-align: center; white-space: normal }
 }
+
+@media (forced-colors: active) {
+  .band { border-inline: 2px dashed var(--bad) }
+  .without { opacity: 1 }
+}

@@ -35,3 +35,8 @@ figure.tall { flex: 8 }
   figcaption { margin-bottom: 0.4rem; font-size: 0.75rem; line-height: 1.2 }
   figcaption span, dt { font-size: 0.66rem }
 }
+
+/* The prediction's dots are rings, since a theme's colors may be much alike. */
+@media (forced-colors: active) {
+  .prediction :global(.dot)::before { inset: -1px; border: 2px solid; background: var(--sheet) }
+}
