@@ -1,4 +1,5 @@
-import test_tabs { css, open_blank_tab, open_tab, wait }
+import test_tabs { BrowserTab, css, open_blank_tab, open_tab, wait }
+import ../helpers { draw_ramp, expect_sales, open_in_window, ramp }
 
 with test_tabs
 
@@ -54,5 +55,47 @@ test "in a window of any shape, each step's charts can be read and drawn on besi
     if step is "sales" | "guess" { expect tab.bounding_box(css("#stage .pad")).height >= 60.0 }
     expect not tab.bounding_box(css("#stage")).overlaps(tab.bounding_box(css(".current .words")))
     expect not tab.overflows_horizontally(css("html, #stage"))
+  }
+}
+
+// Follows a link to a card, and waits for the charts to settle.
+fn read_card(tab: BrowserTab, step: Str) {
+  tab.visit("{tab.address().cut('#').0}#step-{step}")
+  wait(1s)
+  expect tab.count(css("#step-{step}.current")) == 1
+}
+
+fn expect_tall_and_in_view(tab: BrowserTab, chart: Str, width: Int, height: Int) {
+  box = tab.bounding_box(css("#stage {chart}"))
+  expect box.height >= 50.0
+  expect box.x >= 0.0 and box.x + box.width <= F64(width)
+  expect box.y >= 0.0 and box.y + box.height <= F64(height)
+}
+
+test "zoomed far in, the reader can draw her sales and her prediction, and see August's headline" {
+  set_time_limit(240s)
+  (width, height) = each((480, 235), (455, 210), (533, 290), (320, 210))
+  tab = open_in_window(width, height)
+  tab.set_reduced_motion(true)
+  read_card(tab, "sales")
+  expect_tall_and_in_view(tab, ".pad", width, height)
+  draw_ramp(tab)
+  expect_sales(tab, ramp)
+  read_card(tab, "guess")
+  expect_tall_and_in_view(tab, ".pad", width, height)
+  draw_ramp(tab)
+  expect tab.name_of(css(".prediction .dot.last")) == "You predicted 27% for December"
+  read_card(tab, "13")
+  expect_tall_and_in_view(tab, ".rates .plot", width, height)
+}
+
+test "a phone keeps all three charts, either way up" {
+  set_time_limit(120s)
+  (width, height) = each((390, 664), (844, 390))
+  tab = open_in_window(width, height)
+  tab.set_reduced_motion(true)
+  for step in ["past", "sales", "guess", "13", "verdict", "play"] {
+    read_card(tab, step)
+    expect tab.bounding_boxes(css("#stage .plot")).size == 3
   }
 }
