@@ -88,6 +88,7 @@ The brief leaves these open, and the owner has settled some of them.
 - "How last month's forecast did" expects exactly what the triangle showed a month earlier. It leaves out the month's own buyers, and says so whenever it has any lines.
 - The race's books start hidden, and have their own chosen month and switch, which they keep while they're hidden. Their button always reads "Open the books", and on a narrow screen it comes after the race's settings. They mark the bad month once some of it has been sold. If a column has any of its returns, the reading says how many "were bought in the bad month", since some would have come back anyway. It doesn't call the headline too high, too low or about right, since that verdict supposes a true rate of 14%.
 - The top of the story's headline chart is the smallest multiple of 10 that holds the exact headlines so far, from 30% to 100%. A prediction is always made on a scale of 30%, and is then shown on the chart's.
+- In any window at least 320 wide and 210 high, the chart that a card is about is at least 50 pixels high. That's the sales chart where they can be drawn, and otherwise the headline's. With under 296 pixels of height for the charts, the piles of returns are left out, and with under 240, all but the card's own chart.
 - In a contrast theme, the charts and triangles are drawn in the theme's own colors. As in any theme, a finished month's bar is solid, an incomplete one's is striped, and a planned one's is an outline. The prediction's dots become rings, and the bad month's band gets dashed edges.
 - The forecast table has a warning under it while it lists a month with fewer than 500 sales, since a month of 50 can be forecast at 10% and end at 14%. August 2026 is such a month.
 - The alarm goes by the exact rate, so 18.02% rings and exactly 18% doesn't. Only the race says "just over 18%". The other chapters round it to 18.0%.

@@ -1,6 +1,8 @@
 // A reader who has no mouse.
 import test_tabs { BoundingBox, BrowserTab, css, open_tab, wait }
-import ./helpers { focused, go_on_to, go_onward, hand_keys, open_in_window, sales_shown, scroll_to_step }
+import ./helpers {
+  focused, go_on_to, go_onward, hand_keys, open_in_window, sales_shown, scroll_to_step,
+}
 
 with test_tabs
 
@@ -42,8 +44,8 @@ fn expect_focus_in_view(tab: BrowserTab, height: Int) {
 }
 
 test "in a window of any shape, Tab and Shift+Tab keep to the page's order, with each stop in view" {
-  set_time_limit(600s)
-  (width, height) = each((320, 460), (390, 800), (844, 390), (1280, 800))
+  set_time_limit(900s)
+  (width, height) = each((320, 210), (320, 460), (390, 800), (844, 390), (1280, 800))
   tab = open_in_window(width, height)
 
   // This brings out every button that the cards and the race have.

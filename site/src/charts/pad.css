@@ -36,6 +36,10 @@
   .keys { left: -2.6rem }
 }
 
+@container (height < 4rem) {
+  .hint { top: 2px; right: 2px; padding-block: 0; font-size: 0.66rem }
+}
+
 @media (forced-colors: active) {
   .pad { outline-color: currentColor; background: none }
   .cursor { fill: none; stroke: currentColor; vector-effect: non-scaling-stroke }

@@ -6,7 +6,8 @@ import ../rules/stroke { Mark, Scale }
 import ./plot
 
 // Only the pointer that began a stroke can go on with it. A finger or a stylus may be there to
-// scroll, so until that's known it draws nothing, and has the place in the window where it `landed`.
+// scroll, so until that's known it draws nothing, and has the place in the window where it
+// `landed`.
 data Pen { pointer: Int, at: Mark, landed: (F64, F64)? = none }
 
 // `values` has one entry for each month of 2027, and the keys start a blank one at `start`.
@@ -120,7 +121,8 @@ pub view Pad(
       on.pointercancel={let_go(event)}
       // A touch that can't be canceled has landed on a page that's still coasting, to stop it.
       on.touchstart={if browser.event_of(event.handle)?.cancelable == false { @pen = none }}
-      // The browser judges a finger's direction for itself, and mustn't scroll with one that's drawing.
+      // The browser judges a finger's direction for itself, and mustn't scroll with one that's
+      // drawing.
       on.touchmove={if @pen is some(held) and held.landed is none { event.prevent_default() }}
       on.focus={on.begin()}
       on.keydown={press(event)}

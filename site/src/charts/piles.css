@@ -8,7 +8,8 @@
 svg { position: absolute; inset: 0; width: 100%; height: 100%; overflow: visible }
 path { fill: none; stroke: currentColor; opacity: 0.28; vector-effect: non-scaling-stroke }
 
-.count { position: absolute; left: var(--from); top: var(--start); translate: -50% -100%; line-height: 1.2 }
+/* Three figures have to fit in a month's column. */
+.count { position: absolute; left: var(--from); top: var(--start); translate: -50% -100%; font-size: min(1em, 3cqw); line-height: 1.2 }
 
 .mattress {
   position: absolute; left: var(--from); top: var(--start); width: 18px; height: 7px; translate: -50% -50%; opacity: 0;
@@ -29,7 +30,7 @@ path { fill: none; stroke: currentColor; opacity: 0.28; vector-effect: non-scali
 }
 
 @media (max-width: 56rem) {
-  .count { font-size: 0.56rem }
+  .count { font-size: min(0.56rem, 3cqw) }
   .mattress { width: 12px; height: 5px }
 }
 

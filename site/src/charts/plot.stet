@@ -50,11 +50,11 @@ pub view Line(values: [F64?], top: Int, is_dashed: Bool = false) {
 pub view Dot(month: Month, value: F64, top: Int, label: Str = "", ...div) {
   <div
     class="dot"
-    class.high={height_of(value, top) > 82.0}
     class.last={month == calendar.last_month}
     class.beyond={value > F64(top)}
     style.left="{middle_of(month)}%"
     style.bottom="{height_of(value, top)}%"
+    style.--room-above="{100.0 - height_of(value, top)}cqh"
     ...
   >
     if not label.is_empty() { <span>{label}</span> }

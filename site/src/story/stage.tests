@@ -148,7 +148,7 @@ test "from 320 by 210 up, each card can be read, its chart is 50 high, and no la
       expect_tall_and_in_view(tab, chart, width, height)
       expect tab.bounding_boxes(css("#stage .axis")).size == 1
       expect_labels_apart(tab)
-      expect not tab.overflows_horizontally(css("html, #stage"))
+      expect not tab.overflows_horizontally(css("html, #stage, .current .words"))
       expect_readable(tab, step, height)
     }
   }

@@ -6,7 +6,7 @@
 
 #reading-line { position: fixed; top: var(--line) }
 
-.pinned { position: sticky; top: 0; grid-area: 1 / 2; align-self: start; height: 100svh; max-height: 60rem; padding: 1.5rem 0 }
+.pinned { container: stage / size; position: sticky; top: 0; grid-area: 1 / 2; align-self: start; height: 100svh; max-height: 60rem; padding: 1.5rem 0 }
 .cards { grid-area: 1 / 1; padding: 16svh 0 10svh }
 
 .step { min-height: 46svh; padding-bottom: 3rem; scroll-margin-top: 16svh; opacity: 0.3; transition: opacity 250ms }
@@ -44,6 +44,9 @@ blockquote small { display: block; font-size: 0.72rem; color: var(--soft-ink) }
 @media (max-height: 34rem) and (min-width: 34rem) {
   .story { grid-template-columns: minmax(12rem, 1fr) minmax(0, 2fr); gap: 1rem; padding: 0 0 0 1rem }
   .pinned { padding: 0 }
+
+  /* A long label would widen its card, and push the words under the stage. */
+  .to-chart { height: auto; min-height: 1.75rem; white-space: normal }
 }
 
 /* On any other narrow screen the stage is on top, and the cards slide under it. */
