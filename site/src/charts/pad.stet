@@ -1,9 +1,12 @@
 // A surface over the months of 2027, to draw on with a pointer or the arrow keys. It isn't a stop
-// for Tab, and a pointer doesn't focus it, so whoever draws it also has to offer a way to.
+// for Tab, and drawing doesn't focus it, so whoever draws it also has to offer a way to.
 import browser
 import ../rules/calendar { FutureMonth, first_future_month, last_month }
 import ../rules/stroke { Mark, Scale }
 import ./plot
+
+// A press of this button can start a scroll, so the pad can't cancel it, and is focused by it.
+pub const middle_button = 1
 
 // Only the pointer that began a stroke can go on with it. A finger or a stylus may be there to
 // scroll, so until that's known it draws nothing, and has the place in the window where it
@@ -114,7 +117,7 @@ pub view Pad(
       aria-valuemax={scale.top}
       aria-valuenow={@value else start}
       aria-valuetext="{calendar.name(@month)}: {@reading}"
-      on.mousedown={event.prevent_default()}
+      on.mousedown={if event.button != middle_button { event.prevent_default() }}
       on.pointerdown={put_down(event)}
       on.pointermove={move(event)}
       on.pointerup={lift(event)}

@@ -2,6 +2,7 @@
 // find its charts in the story's order, and the focus has to be carried from a card to its chart
 // and back.
 import browser
+import ../charts/pad
 import ./steps { Step }
 
 // Gives the focus to a card, and leaves the page where it is.
@@ -32,7 +33,12 @@ pub action give_to_chart(step: Step) {
 }
 
 // Takes the keys from a chart, or from whatever else had them, so that they scroll the page.
-pub fn give_to_stage() { document.element(".pinned").focus(prevent_scroll: true) }
+pub action give_to_stage(button: Int) {
+  restart if running
+
+  if button == pad.middle_button { _ = await Window.next_frame() }
+  document.element(".pinned").focus(prevent_scroll: true)
+}
 
 // Moves the focus just before the browser acts on Tab, which then goes on from the card being read.
 pub fn leave_stage(event: KeyEvent) {
