@@ -6,14 +6,10 @@ Scroll down. You draw next year's sales and predict the rate, by dragging or wit
 
     stet run --watch                    # serves it at http://127.0.0.1:8080
     stet prove --thorough               # proves the claims
-    stet test --thorough --scripts      # needs Chromium
+    stet test --thorough --scripts      # needs Chromium and node
     stet release                        # writes the site to site/dist
 
 It's written in Stet, and has no server. Stet's pages are experimental, and this one has only been tried in Chromium.
-
-## A question for the owner
-
-**Is the "Earlier" row what you want under "Last six months"?** The ticket drops the older rows, keeps each column's total, and adds up the totals on screen. But the first four columns usually hold returns from those older rows, so the lines beneath would give two different totals, and the brief says that they agree exactly. The brief's rule is kept: whenever older months have returns in the columns shown, one more row, "Earlier", gathers them and is counted with the rows. Otherwise there's no such row, as in all of the ticket's cases.
 
 ## The rules that it keeps
 
@@ -64,10 +60,19 @@ The proofs are about the figures that site/src/rules/ works out. They say nothin
 - that "Last six months" changes no rate, headline or forecast, that the two switches are separate, and that neither a link nor a reload keeps them
 - that the headline chart's top goes by just the headlines revealed so far
 - that a prediction is saved with the sales that were showing when it was drawn
-- that Tab and Enter reach each chart that you draw on, that every stop of Tab and Shift+Tab is in view in windows of four shapes, and that Enter on any other button or a switch keeps the reader's place
+- that Tab and Enter reach each chart that you draw on, that every stop of Tab and Shift+Tab is in view in windows of five shapes, and that Enter on any other button or a switch keeps the reader's place
+- that trying to scroll, by key or by finger, changes neither the sales nor the prediction, and that one Back undoes just the latest drawing of the sales
+- that each kind of mark shows in a light and a dark contrast theme, and that in windows from 320 by 210 up each card can be read, its chart is 50 pixels high, and no labels on the story's charts overlap. Themes and touch screens are emulated, zoom is tried as a small window, and no stylus has been tried.
 - drawing, scrolling, choosing a month, the page's sentences, links, Back and reloading, and fitting a phone either way up
 
 The views' indexes and ranges are checked as the page runs.
+
+## Limits
+
+- A prediction stops at 30%, though headlines can go higher.
+- After weak springs, sound months can be forecast over the alarm.
+- "Earlier" can hold the bad month, unmarked.
+- With small sales, a measure can miss a fault though it notices a milder one.
 
 ## What was decided
 
@@ -82,13 +87,13 @@ The brief leaves these open, and the owner has settled some of them.
 - A cell is blank once its row's trials ended in an earlier month. A month with no sales keeps its zeros for as long as a trial could have run, so the band has no gap.
 - A coming month is chosen by its column's head, which is a stop for Tab, or by one of its cells. A chosen month with neither books nor forecast cells gives way to the worst headline, until it has either again.
 - "Last six months" shows the rows and columns of the six months that end on the books' date, or on December 31, 2026 if that's later, and the four columns after those. It changes no figure or mark of a month that's shown, and the lines beneath add up the totals on screen. Each triangle has its own switch, which Space or Enter flips. It starts off, and isn't kept by a link or a reload.
-- The "Earlier" row has just the older months' returns that came in the columns shown, and their total. It isn't a month, so it has no sales, rate or marks, and can't be chosen, though its cells choose their columns.
+- Whenever older months have returns in the columns shown, one more row, "Earlier", gathers them and is counted with the rows. It has just those returns, and their total. It isn't a month, so it has no sales, rate or marks, and can't be chosen, though its cells choose their columns.
 - A chosen month that the switch hides gives way to the worst headline among those shown, or to the month being viewed if none has a headline. It's chosen again once it's shown, unless another has been chosen since.
 - In a window 390 wide, the switch makes each month's column at least 20 pixels wide, with its figures showing. Sales and headlines stay on their sides there, since a headline can be over 1,000%.
 - "How last month's forecast did" expects exactly what the triangle showed a month earlier. It leaves out the month's own buyers, and says so whenever it has any lines.
 - The race's books start hidden, and have their own chosen month and switch, which they keep while they're hidden. Their button always reads "Open the books", and on a narrow screen it comes after the race's settings. They mark the bad month once some of it has been sold. If a column has any of its returns, the reading says how many "were bought in the bad month", since some would have come back anyway. It doesn't call the headline too high, too low or about right, since that verdict supposes a true rate of 14%.
 - The top of the story's headline chart is the smallest multiple of 10 that holds the exact headlines so far, from 30% to 100%. A prediction is always made on a scale of 30%, and is then shown on the chart's.
-- In any window at least 320 wide and 210 high, the chart that a card is about is at least 50 pixels high. That's the sales chart where they can be drawn, and otherwise the headline's. With under 296 pixels of height for the charts, the piles of returns are left out, and with under 240, all but the card's own chart.
+- In any window at least 320 wide and 210 high, the chart that a card is about is at least 50 pixels high. That's the sales chart if the card offers it to draw on, and otherwise the headline's. With under 296 pixels of height for the charts, the piles of returns are left out, and with under 240, all but the card's own chart.
 - In a contrast theme, the charts and triangles are drawn in the theme's own colors. As in any theme, a finished month's bar is solid, an incomplete one's is striped, and a planned one's is an outline. The prediction's dots become rings, and the bad month's band gets dashed edges.
 - The forecast table has a warning under it while it lists a month with fewer than 500 sales, since a month of 50 can be forecast at 10% and end at 14%. August 2026 is such a month.
 - The alarm goes by the exact rate, so 18.02% rings and exactly 18% doesn't. Only the race says "just over 18%". The other chapters round it to 18.0%.
@@ -98,12 +103,12 @@ The brief leaves these open, and the owner has settled some of them.
 - On both charts, a finger that starts by moving up or down scrolls the page, and draws nothing. A tap draws, and so does a finger that starts sideways, wherever it goes next. A diagonal start may do either. The start is the first 10 pixels, and a finger that stays within them is tapping. One that lands while the page is still coasting only stops it. A stylus can scroll too, so it counts as a finger. The mouse draws in any direction.
 - Back undoes one drawing of the sales. That's one stroke, one shape, or the keys pressed from when the chart is given them until it loses them, as it also does to another window. Keys pressed after Back or Forward are a new drawing.
 - A prediction belongs to the twelve sales that were showing when it was last drawn on, and drawing on any month moves all of it. While other sales show, it has no score, and its line is drawn only beside its own card. That card and the verdict offer to bring its sales back, which Back undoes.
-- "It stays at 8%" and "Rub it out" have no undo.
+- A prediction has no undo, whether it's changed by drawing, "It stays at 8%" or "Rub it out".
 - A prediction that an earlier version of the page saved has no sales. It's treated in the same way until it's drawn on, but has none to bring back.
 - The prediction, its sales and "My sketch" last as long as the tab does, even through a reload, and aren't part of a link. "My sketch" is the latest sales that weren't one of the shapes.
 
 ## The code
 
-In site/src/, rules/ has the model and its claims, with no vars or views. Read cohort.stet, books.stet, triangle.stet, forecast.stet, arrivals.stet, check.stet, excerpt.stet and measures.stet in that order. story/, ledger/ and race/ are the three chapters, and the race borrows the ledger's spread.stet and hindsight.stet. charts/ has what they draw with, sketch.stet holds what the reader has drawn, and story/focus.stet keeps the keyboard's place.
+In site/src/, rules/ has the model and its claims, with no vars or views. Read cohort.stet, books.stet, triangle.stet, forecast.stet, arrivals.stet, check.stet, excerpt.stet and measures.stet in that order. story/, ledger/ and race/ are the three chapters, and the race borrows the ledger's spread.stet and hindsight.stet. charts/ has what they draw with, sketch.stet holds what the reader has drawn, and story/focus.stet keeps the keyboard's place. The scripts in test/ drive Chromium themselves, for what a test in Stet can't try: contrast themes, a coasting page and the middle button.
 
 The page uses Stet's look, tooltips and toasts, and extra/data_table for the forecasts and their check. The triangle is a plain `<table>`, since it's a heat map with totals along two edges and an outlined column, and must not be sorted or turned into cards. The tabs widget wasn't used for the shapes of sales, because they set a value and have no panels.
