@@ -1,3 +1,4 @@
+// What the tests of more than one file share.
 import test_tabs { BrowserTab, css, open_blank_tab, open_tab, wait }
 import ./rules/calendar
 import ./rules/company { Plan }
@@ -25,11 +26,44 @@ pub fn with_another_future(plan: Plan, viewed: Int) -> Plan {
 
 pub fn open_with_sales(plan: Plan) -> BrowserTab { open_tab("/?sales={link.write(plan)}") }
 
-pub fn open_in_window(width: Int, height: Int) -> BrowserTab {
+pub fn open_in_window(
+  width: Int,
+  height: Int,
+  address: Str = "/",
+  has_touch_screen: Bool = false,
+) -> BrowserTab {
   tab = open_blank_tab()
+  if has_touch_screen { tab.add_touch_screen() }
   tab.resize(width, height)
-  tab.visit("/")
+  tab.visit(address)
   tab
+}
+
+pub fn open_at_card(card: Str) -> BrowserTab {
+  tab = open_tab("/")
+  scroll_to_card(tab, card)
+  tab
+}
+
+// The usual way to reach a card, in any layout. It turns the wheel over the stage, as a reader
+// would, and so leaves the address and the history alone. A card is named by the end of its id,
+// such as "sales" or "13".
+pub fn scroll_to_card(tab: BrowserTab, card: Str) {
+  tab.hover(css("#stage .date"))
+  (stage, box) = (tab.bounding_box(css("#stage")), tab.bounding_box(css("#step-{card}")))
+  is_beside_stage = box.x < stage.x
+  line = if is_beside_stage { stage.height * 0.3 } else { stage.height + 15.0 }
+  tab.scroll_by(css("#stage .date"), 0.0, box.y - line)
+  wait(100ms)
+  expect tab.count(css("#step-{card}.current")) == 1
+}
+
+// For tests of the layout, since this stops wherever the page itself puts the card. It adds a step
+// for Back.
+pub fn follow_link_to_card(tab: BrowserTab, card: Str) {
+  tab.visit("{tab.address().cut('#').0}#step-{card}")
+  wait(1s)
+  expect tab.count(css("#step-{card}.current")) == 1
 }
 
 pub fn focused(tab: BrowserTab) -> Text {
@@ -51,17 +85,11 @@ pub fn go_on_to(tab: BrowserTab, name: Str) {
   expect focused(tab) == name
 }
 
-// Scrolls, as a reader would, until a step's card is being read. The wheel is turned over the
-// stage.
-pub fn scroll_to_step(tab: BrowserTab, name: Str) {
-  line = tab.bounding_box(css("#stage")).height * 0.3
-  tab.hover(css("#stage .date"))
-  tab.scroll_by(css("#stage .date"), 0.0, tab.bounding_box(css("#step-{name}")).y - line)
-  wait(100ms)
-}
+// The surface that's drawn on. The stage has one at the cards "sales", "guess" and "play".
+pub const pad = css("#stage .pad")
 
-// Drags across a pad. Columns count from 0 for January, and heights are percentages of the pad's.
-pub fn draw(tab: BrowserTab, pad: Str, points: [(Int, F64)]) {
+// Drags across the pad. Columns count from 0 for January, and heights are percentages of the pad's.
+pub fn draw(tab: BrowserTab, points: [(Int, F64)]) {
   for i, (column, height) in points {
     tab.point_at(pad, F64(column) + 0.5, 100.0 - height)
     if i == 0 { tab.pointer_down() }
@@ -70,12 +98,12 @@ pub fn draw(tab: BrowserTab, pad: Str, points: [(Int, F64)]) {
   tab.pointer_up()
 }
 
-pub fn draw_ramp(tab: BrowserTab) { draw(tab, css("#stage .pad"), [(0, 20.0), (11, 90.0)]) }
+pub fn draw_ramp(tab: BrowserTab) { draw(tab, [(0, 20.0), (11, 90.0)]) }
 
 // Presses Enter on the button that hands a card's chart the keys.
 pub fn hand_keys(tab: BrowserTab, card: Str) {
   tab.press_in(css("#step-{card} .to-chart"), "enter")
-  expect tab.is_focused(css("#stage .pad"))
+  expect tab.is_focused(pad)
 }
 
 // The stage's bars and the address both have these sales.

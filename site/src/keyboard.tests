@@ -1,7 +1,7 @@
 // A reader who has no mouse.
 import test_tabs { BoundingBox, BrowserTab, css, open_tab, wait }
 import ./helpers {
-  focused, go_on_to, go_onward, hand_keys, open_in_window, sales_shown, scroll_to_step,
+  focused, go_on_to, go_onward, hand_keys, open_in_window, pad, sales_shown, scroll_to_card,
 }
 
 with test_tabs
@@ -98,9 +98,9 @@ test "Tab goes on from the card being read, when a chart has been clicked or giv
     ("play", "play", if is_clicked { "#step-play" } else { "#ledger" }),
   )
   tab = open_in_window(1280, 800)
-  scroll_to_step(tab, chart_at)
-  if is_clicked { tab.click(css("#stage .pad")) } else { hand_keys(tab, chart_at) }
-  scroll_to_step(tab, reading)
+  scroll_to_card(tab, chart_at)
+  if is_clicked { tab.click(pad) } else { hand_keys(tab, chart_at) }
+  scroll_to_card(tab, reading)
   wait(2s)
   expect tab.count(css("#step-{reading}.current")) == 1
   tab.press("tab")

@@ -1,14 +1,15 @@
 // Trying to scroll never changes the reader's sales or her prediction.
 import test_tabs { BrowserTab, css, open_blank_tab, open_tab, wait }
-import ./helpers { draw, draw_ramp, expect_sales, hand_keys, names, opening, ramp, scroll_to_step }
+import ./helpers {
+  draw, draw_ramp, expect_sales, hand_keys, names, open_at_card, open_in_window, opening, pad, ramp,
+  scroll_to_card,
+}
 import ./rules/company { Plan }
 
 with test_tabs
 
 // A line from 9% in January to 27% in December.
 const climb = [9, 11, 12, 14, 16, 17, 19, 20, 22, 24, 25, 27]
-
-fn pad() -> Text { css("#stage .pad") }
 
 // How far down the page has been scrolled.
 fn scrolled(tab: BrowserTab) -> F64 { -tab.bounding_box(css("main")).y }
@@ -20,9 +21,8 @@ fn predicted(tab: BrowserTab) -> List<Int> {
 }
 
 test "Page Down scrolls on from a prediction that has just been dragged, and leaves it alone" {
-  tab = open_tab("/")
-  scroll_to_step(tab, "guess")
-  draw(tab, pad(), [(0, 30.0), (11, 90.0)])
+  tab = open_at_card("guess")
+  draw(tab, [(0, 30.0), (11, 90.0)])
   before = scrolled(tab)
   for _ in 0..3 { tab.press("pagedown") }
   wait(2s)
@@ -60,12 +60,12 @@ type Pointing = drag | click | right_click | tap | slide
 fn point(tab: BrowserTab, way: Pointing) {
   match way {
     :drag => draw_ramp(tab)
-    :click => tab.click(pad())
-    :right_click => tab.right_click(pad())
-    :tap => tab.tap(pad())
+    :click => tab.click(pad)
+    :right_click => tab.right_click(pad)
+    :tap => tab.tap(pad)
     :slide => {
-      tab.finger_down(pad(), 2.5, 40.0)
-      tab.finger_move(pad(), 8.5, 40.0)
+      tab.finger_down(pad, 2.5, 40.0)
+      tab.finger_move(pad, 8.5, 40.0)
       tab.finger_up()
     }
   }
@@ -78,7 +78,7 @@ test "after any pointer on any chart, each scrolling key scrolls, and changes no
   tab.set_reduced_motion(true)
   for way in Pointing.all {
     for (key, direction) in [("down", 1.0), ("up", -1.0), ("pagedown", 1.0), ("pageup", -1.0)] {
-      if had_keys { hand_keys(tab, card) } else { scroll_to_step(tab, card) }
+      if had_keys { hand_keys(tab, card) } else { scroll_to_card(tab, card) }
       point(tab, way)
       (drawn, before) = (kept(tab), scrolled(tab))
       tab.press(key)
@@ -90,27 +90,16 @@ test "after any pointer on any chart, each scrolling key scrolls, and changes no
 }
 
 fn open_on_phone(card: Str) -> BrowserTab {
-  tab = open_blank_tab()
-  tab.add_touch_screen()
-  tab.resize(390, 664)
-  tab.visit("/")
-  go_to(tab, card)
+  tab = open_in_window(390, 664, has_touch_screen: true)
+  scroll_to_card(tab, card)
   tab
-}
-
-// Scrolls to where a link to the card would.
-fn go_to(tab: BrowserTab, card: Str) {
-  below_stage = tab.bounding_box(css("#stage")).height + 15.0
-  tab.scroll_by(css("#stage .date"), 0.0, tab.bounding_box(css("#step-{card}")).y - below_stage)
-  wait(1s)
-  expect tab.count(css("#step-{card}.current")) == 1
 }
 
 // Moves a finger through points, which are as for `draw`.
 fn touch(tab: BrowserTab, points: [(Int, F64)]) {
   for i, (column, height) in points {
     (x, y) = (F64(column) + 0.5, 100.0 - height)
-    if i == 0 { tab.finger_down(pad(), x, y) } else { tab.finger_move(pad(), x, y) }
+    if i == 0 { tab.finger_down(pad, x, y) } else { tab.finger_move(pad, x, y) }
   }
 
   tab.finger_up()
@@ -125,7 +114,7 @@ test "a swipe up from the prediction scrolls and leaves it alone, and a tap chan
   touch(tab, [(9, 50.0), (9, 150.0)])
   expect predicted(tab) == drawn
   expect scrolled(tab) > before + 50.0
-  go_to(tab, "guess")
+  scroll_to_card(tab, "guess")
   touch(tab, [(9, 66.7)])
   expect predicted(tab) == drawn[..9] + [20] + drawn[10..]
 }
@@ -137,7 +126,7 @@ test "a swipe up from the sales scrolls, but a finger that starts sideways can g
   expect tab.address() == "/" and tab.count("My sketch") == 0
   expect_sales(tab, opening)
   expect scrolled(tab) > before + 50.0
-  go_to(tab, "sales")
+  scroll_to_card(tab, "sales")
   touch(tab, [(0, 20.0), (2, 20.0), (2, 80.0)])
   expect_sales(tab, [1000, 1000, 4000] + opening[3..])
   tab.back()
@@ -155,11 +144,11 @@ table outcome_of(has_drawn: Bool, has_scrolled: Bool) -> Outcome {
 
 // Puts a finger on the middle of the chart, and moves it through points that are pixels from there.
 fn outcome(tab: BrowserTab, card: Str, path: [(F64, F64)]) -> Outcome {
-  go_to(tab, card)
+  scroll_to_card(tab, card)
 
   // No path ends at this height, so whatever one draws is a change.
-  draw(tab, pad(), [(0, 25.0), (11, 25.0)])
-  (box, drawn) = (tab.bounding_box(pad()), kept(tab))
+  draw(tab, [(0, 25.0), (11, 25.0)])
+  (box, drawn) = (tab.bounding_box(pad), kept(tab))
 
   // New sales change the height of the cards above, so scrolling is judged by this card's place.
   before = tab.bounding_box(css("#step-{card}")).y
@@ -202,12 +191,10 @@ test "on every chart, how a finger starts decides whether it draws or scrolls, a
 test "two fingers that swipe up together scroll the page too" {
   tab = open_on_phone("sales")
   before = scrolled(tab)
-  for finger in 1..=2 {
-    tab.finger_down(pad(), F64(finger * 4), 90.0, finger: finger)
-  }
+  for finger in 1..=2 { tab.finger_down(pad, F64(finger * 4), 90.0, finger: finger) }
 
   for y in [80.0, 70.0, 60.0, 50.0, 40.0, 30.0, 20.0, 10.0] {
-    for finger in 1..=2 { tab.finger_move(pad(), F64(finger * 4), y, finger: finger) }
+    for finger in 1..=2 { tab.finger_move(pad, F64(finger * 4), y, finger: finger) }
   }
 
   for finger in 1..=2 { tab.finger_up(finger) }
@@ -215,9 +202,8 @@ test "two fingers that swipe up together scroll the page too" {
 }
 
 test "the mouse draws straight up and down" {
-  tab = open_tab("/")
-  scroll_to_step(tab, "sales")
-  draw(tab, pad(), [(0, 20.0), (0, 80.0)])
-  draw(tab, pad(), [(1, 80.0), (1, 20.0)])
+  tab = open_at_card("sales")
+  draw(tab, [(0, 20.0), (0, 80.0)])
+  draw(tab, [(1, 80.0), (1, 20.0)])
   expect_sales(tab, [4000, 1000] + opening[2..])
 }

@@ -1,8 +1,8 @@
 import random
 import test_tabs { BrowserTab, css, open_blank_tab, open_tab, wait }
 import ./helpers {
-  draw, draw_ramp, expect_sales, focused, go_on_to, hand_keys, names, opening, ramp, sales_shown,
-  scroll_to_step,
+  draw, draw_ramp, expect_sales, focused, go_on_to, hand_keys, names, open_at_card, opening, pad,
+  ramp, sales_shown, scroll_to_card,
 }
 
 with test_tabs
@@ -10,10 +10,9 @@ with test_tabs
 const drawn = "?sales=1000-2900-3600-4100-4200-4100-3400-2600-2100-1900-1900-1900"
 
 test "a sketch goes in the address without moving the page, and survives a reload" {
-  tab = open_tab("/")
-  scroll_to_step(tab, "sales")
+  tab = open_at_card("sales")
   before = tab.bounding_box(css("#step-sales"))
-  draw(tab, css("#stage .pad"), [(0, 20.0)])
+  draw(tab, [(0, 20.0)])
   wait(1s)
   expect tab.address() == "/{drawn}"
   expect tab.bounding_box(css("#step-sales")) == before
@@ -26,8 +25,8 @@ test "Back leaves the page with the sales in its address, and Forward brings the
   tab = open_tab("/")
   tab.click("Scroll to begin ↓")
   wait(2s)
-  scroll_to_step(tab, "sales")
-  draw(tab, css("#stage .pad"), [(0, 20.0)])
+  scroll_to_card(tab, "sales")
+  draw(tab, [(0, 20.0)])
   wait(1s)
   tab.back()
   wait(1s)
@@ -38,21 +37,19 @@ test "Back leaves the page with the sales in its address, and Forward brings the
 }
 
 test "a sketch survives a reload that comes straight after the stroke" {
-  tab = open_tab("/")
-  scroll_to_step(tab, "sales")
-  draw(tab, css("#stage .pad"), [(0, 20.0)])
+  tab = open_at_card("sales")
+  draw(tab, [(0, 20.0)])
   tab.reload()
   expect sales_shown(tab)[0] == "1,000"
 }
 
 test "a sketch that a stray stroke on a shape has replaced can be got back" {
-  tab = open_tab("/")
-  scroll_to_step(tab, "sales")
-  draw(tab, css("#stage .pad"), [(0, 20.0), (5, 50.0), (11, 80.0)])
+  tab = open_at_card("sales")
+  draw(tab, [(0, 20.0), (5, 50.0), (11, 80.0)])
   wait(1s)
   sketched = sales_shown(tab)
   tab.click(css("#step-sales button", text: "Level off"))
-  draw(tab, css("#stage .pad"), [(5, 50.0), (5, 80.0)])
+  draw(tab, [(5, 50.0), (5, 80.0)])
   wait(1s)
   for _ in 0..2 { tab.back() }
   expect sales_shown(tab) == sketched
@@ -71,8 +68,7 @@ fn take_keys_again(tab: BrowserTab) {
 
 test "Back undoes a key pressed at another card, and not the drag before it" {
   set_time_limit(120s)
-  tab = open_tab("/")
-  scroll_to_step(tab, "sales")
+  tab = open_at_card("sales")
   draw_ramp(tab)
   take_keys_again(tab)
   for key in List.filled(11, "left") + ["pagedown"] { tab.press(key) }
@@ -123,10 +119,10 @@ test "a prediction survives a reload, but a new tab starts with none" {
 test "the reader can still draw and predict when the browser has no room to save" {
   tab = open_tab("/")
   tab.set_storage_full(true)
-  scroll_to_step(tab, "sales")
-  draw(tab, css("#stage .pad"), [(0, 20.0)])
-  scroll_to_step(tab, "guess")
-  draw(tab, css("#stage .pad"), [(0, 20.0), (1, 30.0), (2, 40.0)])
+  scroll_to_card(tab, "sales")
+  draw(tab, [(0, 20.0)])
+  scroll_to_card(tab, "guess")
+  draw(tab, [(0, 20.0), (1, 30.0), (2, 40.0)])
   expect tab.texts(css(`#step-sales [aria-pressed="true"]`)) == ["My sketch"]
   expect tab.has_text(css("#step-verdict .score"), "Over 3 months")
 }
@@ -152,8 +148,8 @@ test "whatever the reader does, the page and its address agree, and Back finds a
     match move {
       :stroke => {
         (column, thousands) = (rng.below(11), 1 + rng.below(4))
-        scroll_to_step(tab, "sales")
-        draw(tab, css("#stage .pad"), [(column, F64(thousands * 20)), (column + 1, 50.0)])
+        scroll_to_card(tab, "sales")
+        draw(tab, [(column, F64(thousands * 20)), (column + 1, 50.0)])
         (sales[column], sales[column + 1]) = (thousands * 1000, 2500)
       }
       :shape => {
@@ -209,9 +205,9 @@ fn brush_card(tab: BrowserTab) {
 
 // Changes the sales. Drawings that follow each other need different `turn`s, from 0 to 15.
 fn make(tab: BrowserTab, drawing: Drawing, turn: Int) {
-  (pad, height) = (css("#stage .pad"), F64(10 + turn * 5))
+  height = F64(10 + turn * 5)
   match drawing {
-    :drag => draw(tab, pad, [(0, height), (3, height), (6, height)])
+    :drag => draw(tab, [(0, height), (3, height), (6, height)])
     :slide | :brushed_slide => {
       tab.finger_down(pad, 0.5, 100.0 - height)
       tab.finger_move(pad, 3.5, 100.0 - height)
@@ -240,8 +236,7 @@ fn make(tab: BrowserTab, drawing: Drawing, turn: Int) {
 test "whichever drawing follows which, each Back undoes just one, and each Forward redoes one" {
   set_time_limit(600s)
   first = Drawing.all[each(0..Drawing.all.size)]
-  tab = open_tab("/")
-  scroll_to_step(tab, "sales")
+  tab = open_at_card("sales")
   var history = [tab.address()].map(address => address)
   for turn, drawing in Drawing.all.flat_map(second => [first, second]) {
     make(tab, drawing, turn)
@@ -262,8 +257,7 @@ test "whichever drawing follows which, each Back undoes just one, and each Forwa
 }
 
 test "keys pressed after Back are a new drawing, though the chart has kept them" {
-  tab = open_tab("/")
-  scroll_to_step(tab, "sales")
+  tab = open_at_card("sales")
   draw_ramp(tab)
   hand_keys(tab, "sales")
   tab.press("up")
@@ -294,17 +288,17 @@ test "whatever the reader has drawn or rubbed out, a reload leaves it all as it 
   tab = open_tab("/")
   for move in moves {
     if move is "sales" | "guess" {
-      scroll_to_step(tab, move)
-      draw(tab, css("#stage .pad"), List.filled_by(2, _ => (rng.below(12), F64(5 + rng.below(90)))))
+      scroll_to_card(tab, move)
+      draw(tab, List.filled_by(2, _ => (rng.below(12), F64(5 + rng.below(90)))))
     } else {
       button = css("#step-sales button, #step-guess button", text: move)
       if tab.is_enabled(button) { tab.click(button) }
     }
 
-    scroll_to_step(tab, "verdict")
+    scroll_to_card(tab, "verdict")
     before = drawings(tab)
     tab.reload()
-    scroll_to_step(tab, "verdict")
+    scroll_to_card(tab, "verdict")
     expect drawings(tab) == before
   }
 

@@ -1,6 +1,6 @@
 // The figures here were worked out by a separate model of the same company.
 import test_tabs { BrowserTab, css, open_tab }
-import ../helpers { draw, only_june, open_with_sales, ragged, scroll_to_step }
+import ../helpers { draw, only_june, open_at_card, open_with_sales, ragged, scroll_to_card }
 import ../rules/company { Company }
 import ../rules/model { Estimate, Model }
 
@@ -29,8 +29,8 @@ test "changing later sales leaves an earlier date's forecast alone, but not a la
   expect tab.texts(css("#outlook h2")) == ["About 523 returns still to come"]
   tab.type("Date of the books", "9")
   in_april = forecast_rows(tab)
-  scroll_to_step(tab, "play")
-  draw(tab, css("#stage .pad"), [(4, 2.0), (11, 2.0)])
+  scroll_to_card(tab, "play")
+  draw(tab, [(4, 2.0), (11, 2.0)])
   expect in_april.size == 4 and forecast_rows(tab) == in_april
   tab.type("Date of the books", "10")
   expect forecast_rows(tab)[3].starts_with("May 2027 100 ")
@@ -44,9 +44,8 @@ test "there's no forecast before any month has finished" {
 }
 
 test "nothing is still to come once a company that stopped selling has seen out its trials" {
-  tab = open_tab("/")
-  scroll_to_step(tab, "play")
-  draw(tab, css("#stage .pad"), [(8, 0.4), (11, 0.4)])
+  tab = open_at_card("play")
+  draw(tab, [(8, 0.4), (11, 0.4)])
   expect tab.texts(css("#outlook h2")) == ["No returns are still to come"]
   expect tab.count(css(".triangle .incomplete")) == 0
 }

@@ -1,7 +1,7 @@
 // The figures here were worked out by a separate model of the same company.
 import test_tabs { BoundingBox, BrowserTab, css, open_tab, wait }
 import ../helpers {
-  draw, expect_sales_marked, names, open_with_sales, ragged, scroll_to_step, with_another_future,
+  draw, expect_sales_marked, names, open_with_sales, ragged, scroll_to_card, with_another_future,
 }
 import ../rules/company { BadMonth, Company }
 import ../rules/model { Model }
@@ -138,8 +138,8 @@ test "pressing the bad month again takes it out, even during the replay" {
 
 test "a bad month that sells nothing has nothing to notice" {
   tab = spoil_and_finish("March")
-  scroll_to_step(tab, "play")
-  draw(tab, css("#stage .pad"), [(2, 0.4)])
+  scroll_to_card(tab, "play")
+  draw(tab, [(2, 0.4)])
   expect tab.texts(css("#result")) == ["Nothing is sold in March, so there's nothing to notice."]
   expect tab.count(css(".ring")) == 0
 }
@@ -329,7 +329,7 @@ test "a false alarm is written as just over 18% too, but the story still says 18
   tab.type("Date of the race", "14")
   expect tab.texts(css("#lane-headline .dot span")) == ["just over 18%"]
   expect tab.texts(css("#step-14 h3")) == ["18.0%"]
-  scroll_to_step(tab, "14")
+  scroll_to_card(tab, "14")
   expect tab.texts(css("#stage .headline .dot span")) == ["18.0%"]
 }
 

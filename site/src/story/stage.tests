@@ -1,5 +1,5 @@
 import test_tabs { BoundingBox, BrowserTab, css, open_blank_tab, open_tab, wait }
-import ../helpers { draw_ramp, expect_sales, open_in_window, ramp }
+import ../helpers { draw_ramp, expect_sales, follow_link_to_card, open_in_window, pad, ramp }
 
 with test_tabs
 
@@ -19,9 +19,7 @@ test "July and August are complete, and the four months since are marked incompl
 }
 
 test "a phone on its side has room to draw sales" {
-  tab = open_blank_tab()
-  tab.resize(844, 390)
-  tab.visit("/#step-sales")
+  tab = open_in_window(844, 390, address: "/#step-sales")
   wait(2s)
   expect tab.bounding_box("Sales in 2027").height >= 60.0
 }
@@ -42,27 +40,19 @@ test "in a window of any shape, each step's charts can be read and drawn on besi
     (1280, 400),
     (1920, 1080),
   )
-  tab = open_blank_tab()
-  tab.resize(width, height)
+  tab = open_in_window(width, height, address: "/#step-sales")
   for step in ["sales", "guess", "14", "play"] {
-    tab.visit("/#step-{step}")
+    if step != "sales" { follow_link_to_card(tab, step) }
     wait(2s)
     expect tab.count(css("#step-{step}.current")) == 1
     for plot in tab.bounding_boxes(css("#stage .plot")) {
       expect plot.height >= 20.0 and plot.y >= 0.0 and plot.y + plot.height <= F64(height)
     }
 
-    if step is "sales" | "guess" { expect tab.bounding_box(css("#stage .pad")).height >= 60.0 }
+    if step is "sales" | "guess" { expect tab.bounding_box(pad).height >= 60.0 }
     expect not tab.bounding_box(css("#stage")).overlaps(tab.bounding_box(css(".current .words")))
     expect not tab.overflows_horizontally(css("html, #stage"))
   }
-}
-
-// Follows a link to a card, and waits for the charts to settle.
-fn read_card(tab: BrowserTab, step: Str) {
-  tab.visit("{tab.address().cut('#').0}#step-{step}")
-  wait(1s)
-  expect tab.count(css("#step-{step}.current")) == 1
 }
 
 fn expect_tall_and_in_view(tab: BrowserTab, chart: Str, width: Int, height: Int) {
@@ -77,15 +67,15 @@ test "zoomed far in, the reader can draw her sales and her prediction, and see A
   (width, height) = each((480, 235), (455, 210), (533, 290), (320, 210))
   tab = open_in_window(width, height)
   tab.set_reduced_motion(true)
-  read_card(tab, "sales")
+  follow_link_to_card(tab, "sales")
   expect_tall_and_in_view(tab, ".pad", width, height)
   draw_ramp(tab)
   expect_sales(tab, ramp)
-  read_card(tab, "guess")
+  follow_link_to_card(tab, "guess")
   expect_tall_and_in_view(tab, ".pad", width, height)
   draw_ramp(tab)
   expect tab.name_of(css(".prediction .dot.last")) == "You predicted 27% for December"
-  read_card(tab, "13")
+  follow_link_to_card(tab, "13")
   expect_tall_and_in_view(tab, ".rates .plot", width, height)
 }
 
@@ -95,7 +85,7 @@ test "a phone keeps all three charts, either way up" {
   tab = open_in_window(width, height)
   tab.set_reduced_motion(true)
   for step in ["past", "sales", "guess", "13", "verdict", "play"] {
-    read_card(tab, step)
+    follow_link_to_card(tab, step)
     expect tab.bounding_boxes(css("#stage .plot")).size == 3
   }
 }
@@ -143,7 +133,7 @@ test "from 320 by 210 up, each card can be read, its chart is 50 high, and no la
   for height in [210, 240, 265, 296, 353, 400, 436, 545] {
     tab.resize(width, height)
     for step in ["past", "sales", "guess", "6", "10", "11", "13", "14", "15", "verdict", "play"] {
-      read_card(tab, step)
+      follow_link_to_card(tab, step)
       chart = if step is "sales" | "play" { ".sales .plot" } else { ".rates .plot" }
       expect_tall_and_in_view(tab, chart, width, height)
       expect tab.bounding_boxes(css("#stage .axis")).size == 1

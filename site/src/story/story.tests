@@ -1,27 +1,27 @@
 import test_tabs { BrowserTab, css, open_tab }
-import ../helpers { expect_sales_marked, names, open_with_sales, ragged, scroll_to_step }
+import ../helpers {
+  expect_sales_marked, names, open_at_card, open_with_sales, ragged, scroll_to_card,
+}
 import ../rules/company { Company }
 import ../rules/model { Model }
 
 with test_tabs
 
 test "scrolling moves the stage through the year, and back again" {
-  tab = open_tab("/")
-  scroll_to_step(tab, "8")
+  tab = open_at_card("8")
   expect tab.texts(css("#stage .date")) == ["March 31, 2027"]
   expect tab.texts(css(".step.current .kicker")) == ["March 2027 · Champagne"]
   expect tab.count(css("#stage .headline .dot")) == 9
   expect tab.count(css("#stage .sales-bar.complete")) == 5
   expect tab.count(css("#stage .sales-bar.planned")) == 9
 
-  scroll_to_step(tab, "6")
+  scroll_to_card(tab, "6")
   expect tab.texts(css("#stage .date")) == ["January 31, 2027"]
   expect tab.count(css("#stage .headline .dot")) == 7
 }
 
 test "September's pile is traced back to the buyers of May to September" {
-  tab = open_tab("/")
-  scroll_to_step(tab, "14")
+  tab = open_at_card("14")
   expect tab.texts(css("#stage dd")) == ["459", "2,100", "21.9%"]
   expect tab.name_of(css(".pile.latest")) == "September 2027: 459 sent back"
   expect tab.count(css(".pile")) == 15
@@ -39,8 +39,7 @@ fn value_drawn(tab: BrowserTab, figure: Str, selector: Str, top: F64) -> F64 {
 }
 
 test "bars, piles and lines are drawn at their values, in their month's column" {
-  tab = open_tab("/")
-  scroll_to_step(tab, "verdict")
+  tab = open_at_card("verdict")
   june = `[aria-label^="June 2027"]`
   expect value_drawn(tab, "#stage .sales", june, 5000.0).is_near(4100.0, 40.0)
   expect value_drawn(tab, "#stage .returns", june, 1300.0).is_near(534.0, 10.0)
@@ -57,7 +56,7 @@ test "at every month's card, the stage has the plain model's figures and incompl
   set_time_limit(120s)
   (tab, whole) = (open_with_sales(ragged), Company(ragged))
   for month in 6..18 {
-    scroll_to_step(tab, "{month}")
+    scroll_to_card(tab, "{month}")
     known = Model(whole, month)
     (returned, sold) = (known.column_total(month), known.sold[month])
     headline = model.percent(returned, sold)
@@ -86,7 +85,7 @@ test "at every month's card, the stage has the plain model's figures and incompl
 test "the stage stays in 2026 until the reader has drawn and predicted" {
   tab = open_tab("/")
   for step in ["sales", "guess"] {
-    scroll_to_step(tab, step)
+    scroll_to_card(tab, step)
     expect tab.count(css("#step-{step}.current")) == 1
     expect tab.texts(css("#stage .date")) == ["December 31, 2026"]
   }
@@ -108,7 +107,7 @@ test "the headline chart's top rises as a slump is revealed, and is 30% again fo
     ("17", raised),
     ("guess", usual),
   ] {
-    scroll_to_step(tab, step)
+    scroll_to_card(tab, step)
     expect rate_ticks(tab) == ticks and tab.count(css("#stage .dot.beyond")) == 0
   }
 }
@@ -116,7 +115,7 @@ test "the headline chart's top rises as a slump is revealed, and is 30% again fo
 test "the headlines, the prediction and the true rate are all drawn on the raised scale" {
   tab = open_with_sales(slump)
   tab.click("It stays at 8%")
-  scroll_to_step(tab, "verdict")
+  scroll_to_card(tab, "verdict")
 
   // September's 37.4% is 6.5% of the way down from 40%, and 8% is 80% of the way.
   expect (tab.attribute(css("#stage .headline path"), "d") else "").contains("L80.56 6.50")
@@ -127,6 +126,6 @@ test "the headlines, the prediction and the true rate are all drawn on the raise
 
 test "a headline of over 100% is an arrowhead at the top of the chart" {
   tab = open_with_sales(List.filled(11, 2000) + [50])
-  scroll_to_step(tab, "17")
+  scroll_to_card(tab, "17")
   expect rate_ticks(tab) == "0% 50% 100%" and tab.count(css("#stage .dot.beyond")) == 1
 }

@@ -1,6 +1,6 @@
 import random
 import test_tabs { BrowserTab, css, open_blank_tab, open_tab, wait }
-import ../helpers { draw, scroll_to_step }
+import ../helpers { draw, open_at_card, pad, scroll_to_card }
 import ../rules/company { Company, Plan }
 import ../rules/link
 import ../rules/model { Fraction, Model }
@@ -12,19 +12,17 @@ with test_tabs
 fn verdict_shown(tab: BrowserTab) -> Text { tab.texts(css("#step-verdict .score")).join("") }
 
 test "the true rate and 2027's headlines stay off the stage while the reader predicts" {
-  tab = open_tab("/")
-  scroll_to_step(tab, "guess")
+  tab = open_at_card("guess")
   expect tab.count(css("#stage .headline .dot")) == 6 and tab.count(css("#stage .truth")) == 0
-  scroll_to_step(tab, "verdict")
+  scroll_to_card(tab, "verdict")
   expect tab.count(css("#stage .headline .dot")) == 18
   expect tab.texts(css("#stage .truth")) == ["True rate: 14%"]
   expect tab.has_text(css("#step-verdict .range"), "everything from 7.7% to 21.9%.")
 }
 
 test "a drawn prediction is shown, and scored over the months that it covers" {
-  tab = open_tab("/")
-  scroll_to_step(tab, "guess")
-  draw(tab, "Your prediction of the headline rate", [(0, 20.0), (2, 40.0)])
+  tab = open_at_card("guess")
+  draw(tab, [(0, 20.0), (2, 40.0)])
   expect tab.attribute(css(".prediction path"), "d") == "M36.11 80.00L41.67 70.00L47.22 60.00"
 
   // It said 6, 9 and 12, and the headlines were 8.2, 7.7 and 9.1.
@@ -43,8 +41,7 @@ test "a prediction can be made with a button, and rubbed out" {
 }
 
 test "the keys start a prediction from 8%, and a single month is scored by itself" {
-  tab = open_tab("/")
-  scroll_to_step(tab, "guess")
+  tab = open_at_card("guess")
   tab.press_in("Your prediction of the headline rate", "up")
   expect verdict_shown(tab) == "You predicted only January, when you said 9% and it was 8.2%."
 }
@@ -52,8 +49,8 @@ test "the keys start a prediction from 8%, and a single month is scored by itsel
 test "redrawing sales at the end moves the headline, and a year without sales has none" {
   tab = open_tab("/")
   tab.click("It stays at 8%")
-  scroll_to_step(tab, "play")
-  draw(tab, css("#stage .pad"), [(0, 0.4), (11, 0.4)])
+  scroll_to_card(tab, "play")
+  draw(tab, [(0, 0.4), (11, 0.4)])
   expect tab.count(css("#stage .headline .dot")) == 6
   expect tab.texts(css("#stage dd")) == ["0", "0", "none"]
   expect tab.has_text(css("#step-verdict .range"), "there was no headline at all")
@@ -81,13 +78,13 @@ test "other sales leave a prediction unscored, even after a reload, until its ow
   expect verdict_shown(tab).contains("off by 6.3 points")
   choose_shape(tab, "Keep climbing")
   for _ in 0..2 {
-    scroll_to_step(tab, "verdict")
+    scroll_to_card(tab, "verdict")
     expect verdict_shown(tab) == for_other_sales
     expect tab.count(css(".prediction")) == 0 and not tab.has_text(css("#stage"), "Your prediction")
     tab.reload()
   }
 
-  scroll_to_step(tab, "verdict")
+  scroll_to_card(tab, "verdict")
   tab.click(css("#step-verdict button", text: bring_back))
   expect shape_shown(tab) == ["Boom, then cool"]
     and verdict_shown(tab).contains("off by 6.3 points")
@@ -100,7 +97,7 @@ test "drawing on one month moves the whole prediction to the sales that are show
   tab = open_tab("/")
   tab.click("It stays at 8%")
   choose_shape(tab, "Keep climbing")
-  scroll_to_step(tab, "guess")
+  scroll_to_card(tab, "guess")
   expect tab.count(css(".prediction .dot")) == 12
   expect tab.has_text(css("#step-guess"), for_other_sales)
   tab.press_in("Your prediction of the headline rate", "up")
@@ -113,7 +110,7 @@ test "drawing on one month moves the whole prediction to the sales that are show
 test "sales that are redrawn as they were get their score back, and a blank prediction has no sales" {
   tab = open_tab("/")
   tab.click("It stays at 8%")
-  scroll_to_step(tab, "sales")
+  scroll_to_card(tab, "sales")
   tab.press_in("Sales in 2027", "up")
   expect verdict_shown(tab) == for_other_sales and tab.count(bring_back) == 2
   tab.press_in("Sales in 2027", "down")
@@ -129,7 +126,7 @@ test "a prediction that the earlier page saved is still drawn, but isn't scored 
   tab.store(:session, "prediction", "[8,8,null,null,null,null,null,null,null,null,null,null]")
   tab.visit("/")
   expect verdict_shown(tab).starts_with("Your prediction was saved without its sales.")
-  scroll_to_step(tab, "guess")
+  scroll_to_card(tab, "guess")
   expect tab.count(css(".prediction .dot")) == 2 and tab.count(bring_back) == 0
   tab.press_in("Your prediction of the headline rate", "up")
   tab.reload()
@@ -178,20 +175,20 @@ test "whatever the reader does, a prediction is scored just while the sales it w
     match move {
       :shape => choose_shape(tab, Shape.all[rng.below(3)].label)
       :more_sales | :fewer_sales => {
-        scroll_to_step(tab, "play")
+        scroll_to_card(tab, "play")
         tab.press_in("Sales in 2027", if move == :more_sales { "up" } else { "down" })
       }
       :back => if tab.address().contains("sales") { tab.back() }
       :reload => tab.reload()
       :stroke => {
         (column, tens) = (rng.below(12), 1 + rng.below(2))
-        scroll_to_step(tab, "guess")
-        draw(tab, css("#stage .pad"), [(column, F64(tens) * 100.0 / 3.0)])
+        scroll_to_card(tab, "guess")
+        draw(tab, [(column, F64(tens) * 100.0 / 3.0)])
         percents[column] = tens * 10
       }
       :key => {
-        scroll_to_step(tab, "guess")
-        for key in List.filled(11, "left") + ["up"] { tab.press_in(css("#stage .pad"), key) }
+        scroll_to_card(tab, "guess")
+        for key in List.filled(11, "left") + ["up"] { tab.press_in(pad, key) }
         percents[0] = (percents[0] else 8) + 1
       }
       :stays => {
@@ -221,7 +218,7 @@ test "whatever the reader does, a prediction is scored just while the sales it w
     expect tab.has_text(css("#step-guess"), for_other_sales) == is_for_others
     expect tab.count(bring_back) == if is_for_others { 2 } else { 0 }
     step = ["sales", "guess", "10", "verdict", "play"][rng.below(5)]
-    scroll_to_step(tab, step)
+    scroll_to_card(tab, step)
     has_line = step == "guess" or (step != "play" and not is_for_others)
     expect tab.count(css(".prediction .dot"))
       == if has_line { percents.count(it => it is not none) } else { 0 }
