@@ -11,7 +11,11 @@ pub const ragged: Plan = [5000, 0, 50, 3000, 0, 0, 0, 0, 4000, 50, 0, 1500]
 // On September 30, June is the only incomplete month, and has nothing left to come.
 pub const only_june: Plan = [0, 0, 0, 0, 0, 50, 0, 0, 0, 0, 0, 0]
 
+// The sales that the page opens on, which are those of "Boom, then cool".
 pub const opening: Plan = [2200, 2900, 3600, 4100, 4200, 4100, 3400, 2600, 2100, 1900, 1900, 1900]
+
+// Sales climb until May and fall from July. This isn't one of the page's shapes.
+pub const rise_and_fall: Plan = [2200, 2900, 3600, 4100, 4200, 4200, 3600, 2800, 2300, 2100, 2000, 2000]
 
 // What `draw_ramp` draws.
 pub const ramp: Plan = [1000, 1300, 1650, 1950, 2250, 2600, 2900, 3250, 3550, 3850, 4200, 4500]
@@ -106,6 +110,15 @@ pub fn hand_keys(tab: BrowserTab, card: Str) {
   expect tab.is_focused(pad)
 }
 
+// The shapes are offered in several places, and pressing one scrolls there.
+pub fn choose_shape(tab: BrowserTab, place: Str, label: Str) {
+  tab.click(css("{place} .shapes button", text: label))
+}
+
+pub fn shapes_pressed(tab: BrowserTab, place: Str) -> List<Text> {
+  tab.texts(css("{place} .shapes [aria-pressed=true]"))
+}
+
 // The stage's bars and the address both have these sales.
 pub fn expect_sales(tab: BrowserTab, expected: Plan) {
   expect sales_shown(tab) == expected.map(sold => sold.with_commas())
@@ -121,6 +134,14 @@ pub fn numbers(tab: BrowserTab, selector: Str) -> List<Int> {
 pub fn forecast_cells(tab: BrowserTab, chapter: Str, bought: Int) -> List<Int> {
   numbers(tab, "{chapter} .triangle tbody tr:nth-child({bought + 1}) .coming")
 }
+
+// The headings of the panels beside a chapter's triangle.
+pub fn panel_headings(tab: BrowserTab, chapter: Str = "#ledger") -> List<Text> {
+  tab.texts(css("{chapter} .readings h3"))
+}
+
+// Those headings, when the chosen month is in the books.
+pub fn headings_for(month: Str) -> List<Text> { ["↓ Sent back in {month}", "→ Bought in {month}"] }
 
 pub fn check_rows(tab: BrowserTab, chapter: Str) -> List<Text> {
   tab.texts(css("{chapter} .hindsight tbody tr"))

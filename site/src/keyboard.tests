@@ -1,8 +1,6 @@
 // A reader who has no mouse.
 import test_tabs { BoundingBox, BrowserTab, css, open_tab, wait }
-import ./helpers {
-  focused, go_on_to, go_onward, hand_keys, open_in_window, pad, sales_shown, scroll_to_card,
-}
+import ./helpers { choose_shape, focused, go_on_to, go_onward, hand_keys, open_in_window, pad, sales_shown, scroll_to_card }
 
 with test_tabs
 
@@ -161,7 +159,7 @@ test "the focus stays in the card of a button that's disabled or removed by bein
   )
   tab = open_tab("/")
   tab.click("It stays at 8%")
-  tab.click(css("#step-sales button", text: "Level off"))
+  choose_shape(tab, "#step-sales", "Level off")
   tab.press_in(css("{card} button", text: label), "enter")
   wait(1s)
   expect tab.count(css("{card} :focus:not(:disabled)")) == 1

@@ -1,5 +1,5 @@
 import test_tabs { BrowserTab, css, open_tab }
-import ./helpers { draw, open_at_card, pad, sales_shown }
+import ./helpers { choose_shape, draw, open_at_card, pad, sales_shown, shapes_pressed }
 
 with test_tabs
 
@@ -65,9 +65,9 @@ test "the keys stop at December, and at 0 and 5,000" {
 test "trying a shape doesn't lose the reader's own sketch" {
   tab = open_at_card("sales")
   draw(tab, [(0, 20.0)])
-  tab.click(css("#step-sales button", text: "Level off"))
+  choose_shape(tab, "#step-sales", "Level off")
   expect sales_shown(tab)[..4] == ["2,250", "3,000", "3,500", "3,500"]
-  expect tab.texts(css(`#step-sales [aria-pressed="true"]`)) == ["Level off"]
-  tab.click(css("#step-sales button", text: "My sketch"))
+  expect shapes_pressed(tab, "#step-sales") == ["Level off"]
+  choose_shape(tab, "#step-sales", "My sketch")
   expect sales_shown(tab)[..2] == ["1,000", "2,900"]
 }

@@ -1,9 +1,6 @@
 // Trying to scroll never changes the reader's sales or her prediction.
 import test_tabs { BrowserTab, css, open_blank_tab, open_tab, wait }
-import ./helpers {
-  draw, draw_ramp, expect_sales, hand_keys, names, open_at_card, open_in_window, opening, pad, ramp,
-  scroll_to_card,
-}
+import ./helpers { draw, draw_ramp, expect_sales, hand_keys, names, open_at_card, open_in_window, opening, pad, ramp, scroll_to_card }
 import ./rules/company { Plan }
 
 with test_tabs

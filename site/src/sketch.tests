@@ -1,8 +1,8 @@
 import random
 import test_tabs { BrowserTab, css, open_blank_tab, open_tab, wait }
 import ./helpers {
-  draw, draw_ramp, expect_sales, focused, go_on_to, hand_keys, names, open_at_card, opening, pad,
-  ramp, sales_shown, scroll_to_card,
+  choose_shape, draw, draw_ramp, expect_sales, focused, go_on_to, hand_keys, names, open_at_card,
+  opening, pad, ramp, sales_shown, scroll_to_card, shapes_pressed,
 }
 
 with test_tabs
@@ -18,7 +18,7 @@ test "a sketch goes in the address without moving the page, and survives a reloa
   expect tab.bounding_box(css("#step-sales")) == before
   tab.reload()
   expect sales_shown(tab)[..2] == ["1,000", "2,900"]
-  expect tab.texts(css(`#step-sales [aria-pressed="true"]`)) == ["My sketch"]
+  expect shapes_pressed(tab, "#step-sales") == ["My sketch"]
 }
 
 test "Back leaves the page with the sales in its address, and Forward brings the sketch again" {
@@ -48,12 +48,12 @@ test "a sketch that a stray stroke on a shape has replaced can be got back" {
   draw(tab, [(0, 20.0), (5, 50.0), (11, 80.0)])
   wait(1s)
   sketched = sales_shown(tab)
-  tab.click(css("#step-sales button", text: "Level off"))
+  choose_shape(tab, "#step-sales", "Level off")
   draw(tab, [(5, 50.0), (5, 80.0)])
   wait(1s)
   for _ in 0..2 { tab.back() }
   expect sales_shown(tab) == sketched
-  expect tab.texts(css(`#step-sales [aria-pressed="true"]`)) == ["My sketch"]
+  expect shapes_pressed(tab, "#step-sales") == ["My sketch"]
 }
 
 // Goes by Tab to "Try another year", and takes the keys there.
@@ -76,7 +76,7 @@ test "Back undoes a key pressed at another card, and not the drag before it" {
   expect_sales(tab, lowered)
   tab.back()
   expect_sales(tab, ramp)
-  expect tab.texts(css(`#step-play [aria-pressed="true"]`)) == ["My sketch"]
+  expect shapes_pressed(tab, "#step-play") == ["My sketch"]
   tab.back()
   expect_sales(tab, opening)
   for later in [ramp, lowered] {
@@ -101,10 +101,10 @@ test "with the keyboard alone, Back undoes the keys pressed at one card at a tim
 
 test "a reload while a shape is being tried doesn't lose the reader's own sketch" {
   tab = open_tab("/{drawn}")
-  tab.click(css("#step-sales button", text: "Level off"))
+  choose_shape(tab, "#step-sales", "Level off")
   tab.reload()
-  expect tab.texts(css(`#step-sales [aria-pressed="true"]`)) == ["Level off"]
-  tab.click(css("#step-sales button", text: "My sketch"))
+  expect shapes_pressed(tab, "#step-sales") == ["Level off"]
+  choose_shape(tab, "#step-sales", "My sketch")
   expect tab.address() == "/{drawn}"
 }
 
@@ -123,7 +123,7 @@ test "the reader can still draw and predict when the browser has no room to save
   draw(tab, [(0, 20.0)])
   scroll_to_card(tab, "guess")
   draw(tab, [(0, 20.0), (1, 30.0), (2, 40.0)])
-  expect tab.texts(css(`#step-sales [aria-pressed="true"]`)) == ["My sketch"]
+  expect shapes_pressed(tab, "#step-sales") == ["My sketch"]
   expect tab.has_text(css("#step-verdict .score"), "Over 3 months")
 }
 
@@ -154,7 +154,7 @@ test "whatever the reader does, the page and its address agree, and Back finds a
       }
       :shape => {
         shape = Shape.all[rng.below(4)]
-        tab.click(css("#step-sales button", text: shape.label))
+        choose_shape(tab, "#step-sales", shape.label)
         sales = shape.plan()
       }
       :back => if at > 0 {

@@ -1,6 +1,8 @@
 // The triangle's forecasts. The figures here are the owner's.
 import test_tabs { BrowserTab, css, open_tab, role }
-import ../helpers { forecast_cells, numbers, only_june, open_with_sales }
+import ../helpers {
+  forecast_cells, headings_for, numbers, only_june, open_with_sales, panel_headings,
+}
 
 with test_tabs
 
@@ -50,8 +52,6 @@ test "the key, a tooltip and a spoken name all call a forecast one" {
   expect tab.has_text(css("#ledger .key"), "Forecasts")
 }
 
-fn readings(tab: BrowserTab) -> List<Text> { tab.texts(css(".readings h3")) }
-
 test "a coming month is chosen by keyboard, has one reading, and stays chosen when it comes" {
   tab = open_tab("/")
   tab.type("Date of the books", "10")
@@ -60,7 +60,7 @@ test "a coming month is chosen by keyboard, has one reading, and stays chosen wh
   tab.press("tab")
   expect tab.is_focused(role(:button, "Expected back in June 2027"))
   tab.press("enter")
-  expect readings(tab) == ["Expected back in June 2027"]
+  expect panel_headings(tab) == ["Expected back in June 2027"]
   expect tab.texts(css(".expected p, .expected li")) == [
     "463 forecast",
     "12 of the 2,900 sold in February",
@@ -72,23 +72,23 @@ test "a coming month is chosen by keyboard, has one reading, and stays chosen wh
   expect tab.count(css(".in-row")) == 0
 
   tab.type("Date of the books", "11")
-  expect readings(tab) == ["↓ Sent back in June 2027", "→ Bought in June 2027"]
+  expect panel_headings(tab) == headings_for("June 2027")
   expect tab.texts(css(".division"))[0] == "534 ÷ 4,100 = 13.0%" and tab.count(css(".in-row")) == 1
 }
 
 test "a month chosen by a forecast cell gives way to the worst headline when it has none" {
   tab = open_tab("/")
   tab.click(css(".coming", text: "106"))
-  expect readings(tab) == ["Expected back in March 2028"]
+  expect panel_headings(tab) == ["Expected back in March 2028"]
   tab.type("Date of the books", "16")
-  expect readings(tab) == ["Expected back in March 2028"]
+  expect panel_headings(tab) == ["Expected back in March 2028"]
   tab.type("Date of the books", "15")
-  expect readings(tab)[0] == "↓ Sent back in September 2027"
+  expect panel_headings(tab) == headings_for("September 2027")
 
   // Striped cells aren't forecasts.
   tab.click("Sent back in November 2026")
   tab.type("Date of the books", "3")
-  expect readings(tab)[0] == "↓ Sent back in October 2026"
+  expect panel_headings(tab) == headings_for("October 2026")
   expect tab.is_disabled("Sent back in November 2026")
 }
 

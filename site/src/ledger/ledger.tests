@@ -1,6 +1,8 @@
 // The figures here were worked out by a separate model of the same company.
 import test_tabs { BrowserTab, css, open_tab }
-import ../helpers { numbers, open_with_sales, ragged, with_another_future }
+import ../helpers {
+  choose_shape, headings_for, numbers, open_with_sales, panel_headings, ragged, with_another_future,
+}
 import ../rules/company { Company }
 import ../rules/model { Coming, Fraction, Model }
 
@@ -49,7 +51,7 @@ test "the columns run to April 2028, and a row is blank once its trials have end
 
 test "on every date, the cells and both margins on the screen add up to the same total" {
   tab = open_tab("/")
-  tab.click(css("#ledger button", text: "Holiday rushes"))
+  choose_shape(tab, "#ledger", "Holiday rushes")
   for viewed in 0..18 {
     tab.type("Date of the books", "{viewed}")
     total = numbers(tab, ".triangle .cell").sum()
@@ -61,7 +63,7 @@ test "on every date, the cells and both margins on the screen add up to the same
 
 test "the worst headline is explained first" {
   tab = open_tab("/")
-  expect tab.texts(css(".down h3")) == ["↓ Sent back in September 2027"]
+  expect panel_headings(tab) == headings_for("September 2027")
   expect tab.texts(css(".division")) == ["459 ÷ 2,100 = 21.9%", "286 ÷ 2,100 = 13.6%"]
   expect numbers(tab, ".triangle .cell.in-column:not(.zero)") == [15, 216, 105, 86, 37]
   expect tab.texts(css(".down li"))[1] == "216 of the 4,100 sold in June"
@@ -71,7 +73,7 @@ test "the worst headline is explained first" {
 
 test "the worst headline can be the very last one" {
   tab = open_with_sales(List.filled(11, 2000) + [50])
-  expect tab.texts(css(".down h3")) == ["↓ Sent back in December 2027"]
+  expect panel_headings(tab) == headings_for("December 2027")
 }
 
 test "a month can be chosen by its row, its column or a cell" {
@@ -86,16 +88,16 @@ test "a month can be chosen by its row, its column or a cell" {
   tab.click("Sent back in June 2027")
   expect tab.has_text(css(".down"), "about right")
   tab.click(css(".cell", text: "189"))
-  expect tab.texts(css(".down h3")) == ["↓ Sent back in June 2027"]
+  expect panel_headings(tab) == headings_for("June 2027")
   tab.click(css(".cell", text: "180"))
-  expect tab.texts(css(".down h3")) == ["↓ Sent back in October 2027"]
+  expect panel_headings(tab) == headings_for("October 2027")
 }
 
 test "going back to before the chosen month explains one that has happened" {
   tab = open_tab("/")
   tab.click("Bought in November 2027")
   tab.type("Date of the books", "1")
-  expect tab.texts(css(".down h3")) == ["↓ Sent back in August 2026"]
+  expect panel_headings(tab) == headings_for("August 2026")
   expect tab.is_disabled("Bought in November 2027")
 }
 
@@ -149,8 +151,7 @@ test "on every date, each figure and mark in the triangle is the plain model's" 
     worst = known.months()
       .filter(month => known.sold[month] > 0)
       .max_by(month => F64(known.column_total(month)) / F64(known.sold[month]))
-    expect tab.texts(css(".down h3"))
-      == ["↓ Sent back in {model.name_of(worst else panic("July had sales"))}"]
+    expect panel_headings(tab) == headings_for(model.name_of(worst else panic("July had sales")))
 
     // A month's last trials end in the fourth month after it.
     expect tab.count(css(".triangle .open.striped"))
@@ -204,7 +205,7 @@ test "on every date, the last six months are the plain model's, and their totals
     worst = recent
       .filter(month => known.sold[month] > 0)
       .max_by(month => F64(known.column_total(month)) / F64(known.sold[month]))
-    expect tab.texts(css(".down h3")) == ["↓ Sent back in {model.name_of(worst else viewed)}"]
+    expect panel_headings(tab) == headings_for(model.name_of(worst else viewed))
 
     // Each figure is under its own month.
     for i, month in recent {

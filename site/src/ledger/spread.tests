@@ -1,6 +1,6 @@
 // The "Last six months" switch. The figures for the relaunch, and for 2026, are the owner's.
 import test_tabs { BrowserTab, css, open_tab, role }
-import ../helpers { numbers, open_with_sales, relaunch }
+import ../helpers { headings_for, numbers, open_with_sales, panel_headings, relaunch }
 
 with test_tabs
 
@@ -11,8 +11,6 @@ fn rows(tab: BrowserTab) -> Text { tab.texts(css(".triangle tbody th")).join(", 
 fn columns(tab: BrowserTab) -> Text { tab.texts(css(".triangle .month")).join(", ") }
 
 fn totals(tab: BrowserTab) -> List<Text> { tab.texts(css(".agreement, .agreement-to-come")) }
-
-fn reading(tab: BrowserTab) -> List<Text> { tab.texts(css(".down h3, .down .division")) }
 
 test "it's turned on by keyboard, and shows the same months all through 2026" {
   tab = open_tab("/")
@@ -66,29 +64,33 @@ test "it follows the date" {
 
 test "a chosen month gives way while it's hidden, and comes back unless another is chosen" {
   tab = open_with_sales(relaunch)
-  expect reading(tab) == ["↓ Sent back in January 2027", "136 ÷ 50 = 272.0%"]
+  expect panel_headings(tab) == headings_for("January 2027")
+  expect tab.texts(css(".down .division")) == ["136 ÷ 50 = 272.0%"]
   tab.click("Bought in November 2026")
   tab.click(six_months)
-  expect reading(tab) == ["↓ Sent back in December 2027", "432 ÷ 2,000 = 21.6%"]
+  expect panel_headings(tab) == headings_for("December 2027")
+  expect tab.texts(css(".down .division")) == ["432 ÷ 2,000 = 21.6%"]
   tab.click(six_months)
-  expect reading(tab) == ["↓ Sent back in November 2026", "89 ÷ 1,160 = 7.7%"]
+  expect panel_headings(tab) == headings_for("November 2026")
+  expect tab.texts(css(".down .division")) == ["89 ÷ 1,160 = 7.7%"]
 
   tab.click(six_months)
   tab.type("Date of the books", "10")
-  expect reading(tab)[0] == "↓ Sent back in January 2027"
+  expect panel_headings(tab) == headings_for("January 2027")
   tab.type("Date of the books", "9")
-  expect reading(tab)[0] == "↓ Sent back in November 2026"
+  expect panel_headings(tab) == headings_for("November 2026")
   tab.type("Date of the books", "17")
   tab.click("Bought in August 2027")
   tab.click(six_months)
-  expect reading(tab)[0] == "↓ Sent back in August 2027"
+  expect panel_headings(tab) == headings_for("August 2027")
 }
 
 test "if no month on screen has a headline, the one being viewed is read" {
   tab = open_with_sales(List.filled(12, 0))
   tab.click(six_months)
   expect totals(tab) == ["Rows total 0. Columns total 0."]
-  expect reading(tab) == ["↓ Sent back in December 2027", "0 ÷ 0"]
+  expect panel_headings(tab) == headings_for("December 2027")
+  expect tab.texts(css(".down .division")) == ["0 ÷ 0"]
   expect tab.has_text(css(".down"), "there's no headline")
 }
 
@@ -106,7 +108,8 @@ test "returns from older sales have a row of their own, so that the totals still
   cell = css(".earlier .cell", text: "366")
   expect tab.attribute(cell, "data-tip") == "366 bought before July came back in August"
   tab.click(cell)
-  expect reading(tab) == ["↓ Sent back in August 2027", "526 ÷ 2,600 = 20.2%"]
+  expect panel_headings(tab) == headings_for("August 2027")
+  expect tab.texts(css(".down .division")) == ["526 ÷ 2,600 = 20.2%"]
 }
 
 test "neither the address nor a reload keeps it" {

@@ -1,6 +1,9 @@
 // The forecasts here are the owner's figures.
 import test_tabs { BrowserTab, css, open_tab, wait }
-import ../helpers { check_rows, forecast_cells, numbers, only_june, open_with_sales, relaunch }
+import ../helpers {
+  check_rows, forecast_cells, headings_for, numbers, only_june, open_with_sales, panel_headings,
+  relaunch,
+}
 
 with test_tabs
 
@@ -19,8 +22,6 @@ fn open_on_bad_may(fault: Str) -> BrowserTab {
 fn choose(tab: BrowserTab, chapter: Str, name: Str) {
   tab.click(css(chapter + ` [aria-label="` + name + `"]`))
 }
-
-fn reading(tab: BrowserTab, chapter: Str) -> Text { tab.texts(css("{chapter} .readings h3"))[0] }
 
 test "hard foam shows in May's row at once, and the earlier chapter doesn't see it" {
   tab = open_on_bad_may("Hard foam")
@@ -59,12 +60,12 @@ test "the books start hidden, and keep their own chosen month while they're hidd
   expect tab.texts(css("#race .spread")) == tab.texts(css("#ledger .spread"))
 
   choose(tab, "#race", "Expected back in March 2028")
-  expect reading(tab, "#ledger") == "↓ Sent back in September 2027"
+  expect panel_headings(tab, chapter: "#ledger") == headings_for("September 2027")
   choose(tab, "#ledger", "Bought in February 2027")
   tab.click("Open the books")
   expect tab.count(parts) == 0
   tab.click("Open the books")
-  expect reading(tab, "#race") == "Expected back in March 2028"
+  expect panel_headings(tab, chapter: "#race") == ["Expected back in March 2028"]
 }
 
 test "the books follow Replay, and mark the bad month once it's sold" {
@@ -78,7 +79,7 @@ test "the books follow Replay, and mark the bad month once it's sold" {
 
   // The bad month moves the worst headline from September.
   wait(10s)
-  expect reading(tab, "#race") == "↓ Sent back in August 2027"
+  expect panel_headings(tab, chapter: "#race") == headings_for("August 2027")
 }
 
 test "a bad month that sells nothing isn't marked" {
@@ -101,7 +102,7 @@ test "a column that has the bad month's returns isn't put down to sales" {
 test "July's reading says how many of its returns were bought in a bad May" {
   tab = open_on_bad_may("Weak springs")
   tab.type("Date of the race", "12")
-  expect reading(tab, "#race") == "↓ Sent back in July 2027"
+  expect panel_headings(tab, chapter: "#race") == headings_for("July 2027")
   expect tab.texts(css("#race .down .division")) == ["879 ÷ 3,400 = 25.9%"]
   expect tab.texts(css("#race .down .moral")) == ["436 of these were bought in the bad month."]
 }
@@ -155,7 +156,7 @@ test "the last six months follow Replay, until the bad month is one of the earli
   expect tab.texts(heads).first() == "Dec ’26" and tab.count(css(".spoiled")) == 1
   wait(10s)
   expect tab.texts(heads).first() == "Jul ’27" and tab.count(css(".spoiled")) == 0
-  expect reading(tab, "#race") == "↓ Sent back in August 2027"
+  expect panel_headings(tab, chapter: "#race") == headings_for("August 2027")
   expect tab.has_text(css("#race .down .moral"), "were bought in the bad month")
   total = numbers(tab, "#race .triangle .cell").sum().with_commas()
   expect tab.texts(css("#race .agreement")) == ["Rows total {total}. Columns total {total}."]

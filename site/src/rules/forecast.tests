@@ -1,8 +1,8 @@
+import ../helpers { rise_and_fall }
 import ./company { BadMonth }
 import ./model { Model }
 import ./quality { Quality }
 
-const boom: company.Plan = [2200, 2900, 3600, 4100, 4200, 4200, 3600, 2800, 2300, 2100, 2000, 2000]
 const march = 8
 
 fn bad_march(fault: quality.Fault) -> BadMonth {
@@ -23,7 +23,7 @@ pub fn all_back_on(night: Int) -> Experience {
 }
 
 test "there's no forecast until July's trials have ended, in November" {
-  whole = Company(boom)
+  whole = Company(rise_and_fall)
   expect forecasts(Books(whole, 3)).is_empty()
   expect forecasts(Books(whole, 4)).map(it => Int(it.month)) == [1, 2, 3, 4]
 }
@@ -44,7 +44,7 @@ test "a forecast that's worked out by hand" {
 }
 
 test "through 2027, forecasts for sound months are within two points of what happens" {
-  whole = Company(boom)
+  whole = Company(rise_and_fall)
   for it in forecasts(Books(whole, each(6..18))) {
     actual = whole.cohorts[it.month].returns.size
     expect (it.returned + it.to_come - actual).abs() * 50 <= it.sold
@@ -52,8 +52,8 @@ test "through 2027, forecasts for sound months are within two points of what hap
 }
 
 test "hard foam shows in the forecast at once, and weak springs only when they sag" {
-  expect percent_for(march, Books(Company(boom, bad_march(:hard_foam)), march)) >= 30
-  springs = Company(boom, bad_march(:weak_springs))
+  expect percent_for(march, Books(Company(rise_and_fall, bad_march(:hard_foam)), march)) >= 30
+  springs = Company(rise_and_fall, bad_march(:weak_springs))
   expect 13 <= percent_for(march, Books(springs, march + 1)) <= 15
   expect percent_for(march, Books(springs, march + 3)) >= 30
 }
@@ -63,8 +63,9 @@ test "later sales and a later bad month leave a forecast as it was" (
   bad: BadMonth,
 ) {
   viewed = bad.month - 1
-  changed = List.filled_by(12, i => if i + 6 <= viewed { boom[i] } else { sales[i] })
-  expect forecasts(Books(Company(changed, bad), viewed)) == forecasts(Books(Company(boom), viewed))
+  changed = List.filled_by(12, i => if i + 6 <= viewed { rise_and_fall[i] } else { sales[i] })
+  expect forecasts(Books(Company(changed, bad), viewed))
+    == forecasts(Books(Company(rise_and_fall), viewed))
 }
 
 test "every incomplete month has a forecast, whatever is drawn" (

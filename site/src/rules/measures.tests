@@ -1,11 +1,10 @@
-import ../helpers { ragged }
+import ../helpers { ragged, rise_and_fall }
 import ./calendar { last_month }
 import ./company { BadMonth, Plan }
 import ./model { Model }
 import ./quality { Fault, Quality }
 import ./cohort
 
-const boom: Plan = [2200, 2900, 3600, 4100, 4200, 4200, 3600, 2800, 2300, 2100, 2000, 2000]
 const flat: Plan = List.filled(12, 1620)
 const march = 8
 
@@ -25,11 +24,11 @@ fn percent_at(readings: Readings, month: Month) -> F64 {
 test "the headline is low in growth, true when sales are flat, and high when they fall" {
   expect percent_at(Measure.headline.readings(Company(flat)), 5).is_near(8.0, 0.1)
   expect percent_at(Measure.headline.readings(Company(flat)), last_month).is_near(14.0, 0.5)
-  expect percent_at(Measure.headline.readings(Company(boom)), 14) > 20.0
+  expect percent_at(Measure.headline.readings(Company(rise_and_fall)), 14) > 20.0
 }
 
 test "finished months read 14% whatever sales do" {
-  readings = Measure.finished.readings(Company(boom))
+  readings = Measure.finished.readings(Company(rise_and_fall))
   expect readings[3] is none
   expect percent_at(readings, each(4..18)).is_near(14.0, 0.1)
 }
@@ -40,7 +39,7 @@ test "a month with no sales has no headline, though mattresses come back in it" 
 }
 
 test "the forecast notices hard foam in the same month, and finished trials four months later" {
-  traces = race(boom, march, :hard_foam)
+  traces = race(rise_and_fall, march, :hard_foam)
   expect traces.map(trace => trace.noticed(last_month)) == [march + 3, march + 4, march]
   expect first_to_notice(traces, last_month) == [:forecast]
   expect first_to_notice(traces, march - 1).is_empty()
@@ -52,7 +51,7 @@ test "when springs sag late, the headline can tie with the forecast" {
 
 test "an alarm that a slump would have set off anyway isn't counted as noticing" {
   september = 14
-  headline_trace = race(boom, september, :hard_foam)[0]
+  headline_trace = race(rise_and_fall, september, :hard_foam)[0]
   expect headline_trace.alarm(september) == :false_alarm
   expect headline_trace.noticed(september) is none
 }
@@ -82,7 +81,7 @@ test "with sound mattresses, only the headline ever rings" (fifties: [u8; 12]) {
 
 test "all three measures read what the plain model does, in every month" {
   bad = BadMonth { month: 9, quality: Quality { percent: 40, fault: each(Fault.all) } }
-  whole = Company(if each(true, false) { boom } else { ragged }, bad)
+  whole = Company(if each(true, false) { rise_and_fall } else { ragged }, bad)
   found = Measure.all.map(measure => measure.readings(whole))
   for month in 0..month_count {
     expect found.map(readings => readings[month].map(written)) == Model(whole, month).readings()

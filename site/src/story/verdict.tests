@@ -1,6 +1,6 @@
 import random
 import test_tabs { BrowserTab, css, open_blank_tab, open_tab, wait }
-import ../helpers { draw, open_at_card, pad, scroll_to_card }
+import ../helpers { choose_shape, draw, open_at_card, pad, scroll_to_card, shapes_pressed }
 import ../rules/company { Company, Plan }
 import ../rules/link
 import ../rules/model { Fraction, Model }
@@ -66,17 +66,11 @@ test "a headline that never moves isn't given as a range" {
 const for_other_sales = "Your prediction was for other sales."
 const bring_back = "Bring those sales back"
 
-fn choose_shape(tab: BrowserTab, label: Str) { tab.click(css("#race button", text: label)) }
-
-fn shape_shown(tab: BrowserTab) -> List<Text> {
-  tab.texts(css(`#race .shapes [aria-pressed="true"]`))
-}
-
 test "other sales leave a prediction unscored, even after a reload, until its own are brought back" {
   tab = open_tab("/")
   tab.click("It stays at 8%")
   expect verdict_shown(tab).contains("off by 6.3 points")
-  choose_shape(tab, "Keep climbing")
+  choose_shape(tab, "#race", "Keep climbing")
   for _ in 0..2 {
     scroll_to_card(tab, "verdict")
     expect verdict_shown(tab) == for_other_sales
@@ -86,24 +80,24 @@ test "other sales leave a prediction unscored, even after a reload, until its ow
 
   scroll_to_card(tab, "verdict")
   tab.click(css("#step-verdict button", text: bring_back))
-  expect shape_shown(tab) == ["Boom, then cool"]
+  expect shapes_pressed(tab, "#race") == ["Boom, then cool"]
     and verdict_shown(tab).contains("off by 6.3 points")
   expect tab.count(css(".prediction .dot")) == 12 and tab.has_text(css("#stage"), "Your prediction")
   tab.back()
-  expect shape_shown(tab) == ["Keep climbing"] and verdict_shown(tab) == for_other_sales
+  expect shapes_pressed(tab, "#race") == ["Keep climbing"] and verdict_shown(tab) == for_other_sales
 }
 
 test "drawing on one month moves the whole prediction to the sales that are showing" {
   tab = open_tab("/")
   tab.click("It stays at 8%")
-  choose_shape(tab, "Keep climbing")
+  choose_shape(tab, "#race", "Keep climbing")
   scroll_to_card(tab, "guess")
   expect tab.count(css(".prediction .dot")) == 12
   expect tab.has_text(css("#step-guess"), for_other_sales)
   tab.press_in("Your prediction of the headline rate", "up")
   expect verdict_shown(tab)
     == "Over 12 months, your prediction was off by 3.4 points on average. Your biggest miss was December, when you said 8% and it was 12.1%."
-  choose_shape(tab, "Boom, then cool")
+  choose_shape(tab, "#race", "Boom, then cool")
   expect verdict_shown(tab) == for_other_sales
 }
 
@@ -115,7 +109,7 @@ test "sales that are redrawn as they were get their score back, and a blank pred
   expect verdict_shown(tab) == for_other_sales and tab.count(bring_back) == 2
   tab.press_in("Sales in 2027", "down")
   expect verdict_shown(tab).contains("off by 6.3 points")
-  choose_shape(tab, "Level off")
+  choose_shape(tab, "#race", "Level off")
   tab.click("Rub it out")
   expect verdict_shown(tab) == "You didn't make a prediction, which is one way to be safe."
   expect tab.count(bring_back) == 0
@@ -173,7 +167,7 @@ test "whatever the reader does, a prediction is scored just while the sales it w
   var percents = guess.blank, made_for: Plan? = none
   for move in [Move.stays, Move.shape] + moves {
     match move {
-      :shape => choose_shape(tab, Shape.all[rng.below(3)].label)
+      :shape => choose_shape(tab, "#race", Shape.all[rng.below(3)].label)
       :more_sales | :fewer_sales => {
         scroll_to_card(tab, "play")
         tab.press_in("Sales in 2027", if move == :more_sales { "up" } else { "down" })
