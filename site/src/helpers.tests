@@ -14,6 +14,9 @@ pub const only_june: Plan = [0, 0, 0, 0, 0, 50, 0, 0, 0, 0, 0, 0]
 // The sales that the page opens on, which are those of "Boom, then cool".
 pub const opening: Plan = [2200, 2900, 3600, 4100, 4200, 4100, 3400, 2600, 2100, 1900, 1900, 1900]
 
+// The opening sales, with January drawn at 1,000.
+pub const sketched_address = "/?sales=1000-2900-3600-4100-4200-4100-3400-2600-2100-1900-1900-1900"
+
 // Sales climb until May and fall from July. This isn't one of the page's shapes.
 pub const rise_and_fall: Plan = [2200, 2900, 3600, 4100, 4200, 4200, 3600, 2800, 2300, 2100, 2000, 2000]
 

@@ -1,8 +1,6 @@
 // The triangle's forecasts. The figures here are the owner's.
 import test_tabs { BrowserTab, css, open_tab, role }
-import ../helpers {
-  forecast_cells, headings_for, numbers, only_june, open_with_sales, panel_headings,
-}
+import ../helpers { forecast_cells, headings_for, numbers, only_june, open_with_sales, panel_headings }
 
 with test_tabs
 

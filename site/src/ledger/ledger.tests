@@ -1,8 +1,6 @@
 // The figures here were worked out by a separate model of the same company.
 import test_tabs { BrowserTab, css, open_tab }
-import ../helpers {
-  choose_shape, headings_for, numbers, open_with_sales, panel_headings, ragged, with_another_future,
-}
+import ../helpers { choose_shape, headings_for, numbers, open_with_sales, panel_headings, ragged, with_another_future }
 import ../rules/company { Company }
 import ../rules/model { Coming, Fraction, Model }
 
