@@ -140,7 +140,7 @@ pub fn forecast_cells(tab: BrowserTab, chapter: Str, bought: Int) -> List<Int> {
 
 // The headings of the panels beside a chapter's triangle.
 pub fn panel_headings(tab: BrowserTab, chapter: Str = "#ledger") -> List<Text> {
-  tab.texts(css("{chapter} .readings h3"))
+  tab.texts(css("{chapter} .panels h3"))
 }
 
 // Those headings, when the chosen month is in the books.

@@ -29,7 +29,7 @@ pub view Pad(
   var pen: Pen? = none
   var month: FutureMonth = first_future_month
   live value = values[@month - first_future_month]
-  live reading = if @value is some(known) { "{known.with_commas()}{unit}" } else { "blank" }
+  live value_text = if @value is some(known) { "{known.with_commas()}{unit}" } else { "blank" }
 
   fn mark_under(event: PointerEvent) -> Mark {
     scale.mark_at(event.x / event.width, 1.0 - event.y / event.height)
@@ -116,7 +116,7 @@ pub view Pad(
       aria-valuemin="0"
       aria-valuemax={scale.top}
       aria-valuenow={@value else start}
-      aria-valuetext="{calendar.name(@month)}: {@reading}"
+      aria-valuetext="{calendar.name(@month)}: {@value_text}"
       on.mousedown={if event.button != middle_button { event.prevent_default() }}
       on.pointerdown={put_down(event)}
       on.pointermove={move(event)}
@@ -138,7 +138,7 @@ pub view Pad(
       style.left="{plot.middle_of(@month)}%"
       style.bottom="{plot.height_of(F64(@value else start), scale.top)}%"
     >
-      {if @value is none { calendar.short_name(@month) } else { @reading }}
+      {if @value is none { calendar.short_name(@month) } else { @value_text }}
     </b>
     <span class="keys" aria-hidden="true">
       <b>"Use the arrow keys"</b><span>"← → pick a month"</span><span>"↑ ↓ change it"</span>

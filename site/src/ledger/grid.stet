@@ -242,8 +242,8 @@ view ColumnTotals(
   </tfoot>
 }
 
-fn whole_percent(reading: Rate?) -> Text {
-  rate = reading else return "–"
+fn whole_percent(headline: Rate?) -> Text {
+  rate = headline else return "–"
   "{rate.percent().round().to_fixed(0)}%"
 }
 

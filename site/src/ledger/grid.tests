@@ -1,6 +1,8 @@
 // The triangle's forecasts. The figures here are the owner's.
 import test_tabs { BrowserTab, css, open_tab, role }
-import ../helpers { forecast_cells, headings_for, numbers, only_june, open_with_sales, panel_headings }
+import ../helpers {
+  forecast_cells, headings_for, numbers, only_june, open_with_sales, panel_headings,
+}
 
 with test_tabs
 
@@ -50,7 +52,7 @@ test "the key, a tooltip and a spoken name all call a forecast one" {
   expect tab.has_text(css("#ledger .key"), "Forecasts")
 }
 
-test "a coming month is chosen by keyboard, has one reading, and stays chosen when it comes" {
+test "a coming month is chosen by keyboard, has one panel, and stays chosen when it comes" {
   tab = open_tab("/")
   tab.type("Date of the books", "10")
   tab.press_in(css("#ledger button", text: "Holiday rushes"), "tab")
@@ -90,7 +92,7 @@ test "a month chosen by a forecast cell gives way to the worst headline when it 
   expect tab.is_disabled("Sent back in November 2026")
 }
 
-test "an incomplete month's reading lists its forecasts after its real returns" {
+test "an incomplete month's panel lists its forecasts after its real returns" {
   tab = open_tab("/")
   tab.click("Bought in November 2027")
   expect tab.texts(css(".across li")) == [
@@ -102,7 +104,7 @@ test "an incomplete month's reading lists its forecasts after its real returns" 
   ]
 }
 
-test "a forecast of 0 is listed in both readings" {
+test "a forecast of 0 is listed in both panels" {
   tab = open_with_sales(only_june)
   tab.type("Date of the books", "14")
   tab.click("Bought in June 2027")

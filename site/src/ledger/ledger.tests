@@ -1,6 +1,8 @@
 // The figures here were worked out by a separate model of the same company.
 import test_tabs { BrowserTab, css, open_tab }
-import ../helpers { choose_shape, headings_for, numbers, open_with_sales, panel_headings, ragged, with_another_future }
+import ../helpers {
+  choose_shape, headings_for, numbers, open_with_sales, panel_headings, ragged, with_another_future,
+}
 import ../rules/company { Company }
 import ../rules/model { Coming, Fraction, Model }
 
@@ -218,10 +220,10 @@ test "on every date, the last six months are the plain model's, and their totals
   }
 }
 
-test "the switch changes no reading, forecast or check, and turning it off restores the triangle" {
+test "the switch changes no panel, forecast or check, and turning it off restores the triangle" {
   tab = open_tab("/")
   tab.click("Bought in August 2027")
-  (chapter, beside) = (css("#ledger"), css(".readings, #ledger > :not(.spread)"))
+  (chapter, beside) = (css("#ledger"), css(".panels, #ledger > :not(.spread)"))
   (whole, others) = (tab.texts(chapter), tab.texts(beside))
   expect others.join("").contains("223 of the 4,200 sold in May")
   expect others.join("").contains("How last month's forecast did")

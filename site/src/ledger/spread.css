@@ -1,6 +1,6 @@
 .spread { display: grid; grid-template-columns: minmax(0, 1fr) 17.5rem; gap: 1rem }
 .triangle-sheet { padding: 0.7rem 1rem }
-.readings { display: grid; grid-auto-rows: 1fr; gap: 1rem }
+.panels { display: grid; grid-auto-rows: 1fr; gap: 1rem }
 .recent-switch { width: fit-content; margin: 0 0 0.3rem auto; font-size: 0.85rem }
 
 footer { display: flex; flex-wrap: wrap; justify-content: space-between; gap: 0.2rem 1.5rem; margin-top: 0.7rem; font-size: 0.8rem }
@@ -10,7 +10,7 @@ footer { display: flex; flex-wrap: wrap; justify-content: space-between; gap: 0.
 
 @media (max-width: 76rem) {
   .spread { grid-template-columns: minmax(0, 1fr) }
-  .readings { grid-template-columns: repeat(auto-fit, minmax(16rem, 1fr)); grid-auto-rows: auto }
+  .panels { grid-template-columns: repeat(auto-fit, minmax(16rem, 1fr)); grid-auto-rows: auto }
 }
 
 @media (max-width: 56rem) {

@@ -1,11 +1,11 @@
-// One date's triangle, with the readings of its chosen month.
+// One date's triangle, with the panels that explain its chosen month.
 import ../rules/arrivals { Arrivals }
 import ../rules/books { Books }
 import ../rules/calendar { Month, ReturnMonth }
 import ../rules/excerpt { Excerpt }
 import ../rules/triangle { Triangle }
 import ./grid { Grid }
-import ./readings { Across, Down, Expected }
+import ./panels { Across, Down, Expected }
 
 pub view Spread(
   books: Books,
@@ -63,7 +63,7 @@ pub view Spread(
         }
       </footer>
     </div>
-    <div class="readings" aria-live="polite">
+    <div class="panels" aria-live="polite">
       if @chosen <= books.month {
         <Down books={books} month={@chosen} bad_month={bad_month}/>
         <Across books={books} month={@chosen} schedule={@arrivals.row(@chosen)}/>

@@ -1,4 +1,4 @@
-// The second chapter's triangle, readings and check, for the company that has the bad month.
+// The second chapter's triangle, panels and check, for the company that has the bad month.
 import icons { Icon }
 import ../ledger/hindsight { Hindsight }
 import ../ledger/spread { Spread }

@@ -1,6 +1,9 @@
 // The forecasts here are the owner's figures.
 import test_tabs { BrowserTab, css, open_tab, wait }
-import ../helpers { check_rows, forecast_cells, headings_for, numbers, only_june, open_with_sales, panel_headings, relaunch }
+import ../helpers {
+  check_rows, forecast_cells, headings_for, numbers, only_june, open_with_sales, panel_headings,
+  relaunch,
+}
 
 with test_tabs
 
@@ -50,7 +53,7 @@ test "weak springs look like a sound month, until July's check" {
 
 test "the books start hidden, and keep their own chosen month while they're hidden again" {
   tab = open_tab("/")
-  parts = css("#race .triangle, #race .readings, #race .hindsight")
+  parts = css("#race .triangle, #race .panels, #race .hindsight")
   expect tab.count(parts) == 0 and tab.attribute("Open the books", "aria-expanded") == "false"
   tab.click("Open the books")
   expect tab.count(parts) == 3 and tab.attribute("Open the books", "aria-expanded") == "true"
@@ -96,7 +99,7 @@ test "a column that has the bad month's returns isn't put down to sales" {
   expect tab.has_text(css("#race .down .moral"), "looks too low")
 }
 
-test "July's reading says how many of its returns were bought in a bad May" {
+test "July's panel says how many of its returns were bought in a bad May" {
   tab = open_on_bad_may("Weak springs")
   tab.type("Date of the race", "12")
   expect panel_headings(tab, chapter: "#race") == headings_for("July 2027")

@@ -134,7 +134,7 @@ pub fn Excerpt.chosen(
     else => is_worst_from(@first, result, books, triangle)
   }
 
-  // The readings never explain a month that can't be seen.
+  // The panels never explain a month that can't be seen.
   claim @first <= result <= @last_column()
 
   if picked is some(month) and @first <= month <= @last_column() {

@@ -1,4 +1,4 @@
-// The two ways to read a month that's in the books, and the one way to read a coming month.
+// The panels beside the triangle. A month that's in the books has two, and a coming month has one.
 import ../rules/arrivals { Arrivals, Schedule }
 import ../rules/books { Books }
 import ../rules/calendar { Month, ReturnMonth, return_month_count }
