@@ -18,7 +18,9 @@ pub const opening: Plan = [2200, 2900, 3600, 4100, 4200, 4100, 3400, 2600, 2100,
 pub const sketched_address = "/?sales=1000-2900-3600-4100-4200-4100-3400-2600-2100-1900-1900-1900"
 
 // Sales climb until May and fall from July. This isn't one of the page's shapes.
-pub const rise_and_fall: Plan = [2200, 2900, 3600, 4100, 4200, 4200, 3600, 2800, 2300, 2100, 2000, 2000]
+pub const rise_and_fall: Plan = [
+  2200, 2900, 3600, 4100, 4200, 4200, 3600, 2800, 2300, 2100, 2000, 2000,
+]
 
 // What `draw_ramp` draws.
 pub const ramp: Plan = [1000, 1300, 1650, 1950, 2250, 2600, 2900, 3250, 3550, 3850, 4200, 4500]

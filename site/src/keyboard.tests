@@ -1,6 +1,9 @@
 // A reader who has no mouse.
 import test_tabs { BoundingBox, BrowserTab, css, open_tab, wait }
-import ./helpers { choose_shape, focused, go_on_to, go_onward, hand_keys, open_in_window, pad, sales_shown, scroll_to_card }
+import ./helpers {
+  choose_shape, focused, go_on_to, go_onward, hand_keys, open_in_window, pad, sales_shown,
+  scroll_to_card,
+}
 
 with test_tabs
 
@@ -118,37 +121,6 @@ test "the focus stays on Replay and Pause as one turns into the other" {
   wait(10s)
   expect tab.is_focused("Replay")
   expect tab.attribute("Date of the race", "aria-valuetext") == "December 31, 2027"
-}
-
-test "Space and Enter each flip a triangle's switch, which keeps the focus and its place" {
-  set_time_limit(240s)
-  (width, height) = each((390, 800), (1280, 800))
-  tab = open_in_window(width, height)
-  tab.press_in("Open the books", "enter")
-  for chapter in ["#race", "#ledger"] {
-    six_months = css("{chapter} [role=switch]")
-    tab.focus(six_months)
-    wait(2s)
-    before = tab.bounding_box(six_months)
-    for (key, columns) in [("space", 10), ("enter", 22), ("enter", 10), ("space", 22)] {
-      tab.press(key)
-      wait(2s)
-      expect tab.count(css("{chapter} .triangle .month")) == columns
-      expect tab.is_checked(six_months) == (columns == 10) and tab.is_focused(six_months)
-      expect tab.bounding_box(six_months).y.is_near(before.y, 1.5)
-    }
-  }
-}
-
-test "the focus stays on its month as Replay moves the last six months along" {
-  tab = open_tab("/")
-  tab.click("Open the books")
-  tab.click(css("#race [role=switch]"))
-  tab.click("Replay")
-  december = css(`#race [aria-label="Bought in December 2026"]`)
-  tab.focus(december)
-  wait(1500ms)
-  expect tab.is_visible("As of February 28, 2027") and tab.is_focused(december)
 }
 
 test "the focus stays in the card of a button that's disabled or removed by being pressed" {

@@ -101,7 +101,7 @@ test "going back to before the chosen month explains one that has happened" {
   expect tab.is_disabled("Bought in November 2027")
 }
 
-fn expected_row(known: Model, coming: [Coming], bought: Int) -> Text {
+pub fn expected_row(known: Model, coming: [Coming], bought: Int) -> Text {
   if bought > known.viewed { return "" }
   cells = known.months()[bought..]
     .filter(returned => returned <= model.trials_end_in(bought))
@@ -115,7 +115,7 @@ fn expected_row(known: Model, coming: [Coming], bought: Int) -> Text {
   "{cells}{forecasts} {total}{to_come} {sold.with_commas()} {model.percent(total, sold) else "–"}{mark}"
 }
 
-fn expected_margins(known: Model, coming: [Coming], months: [Int]) -> List<Text> {
+pub fn expected_margins(known: Model, coming: [Coming], months: [Int]) -> List<Text> {
   headlines = months.map(month => {
     rate = Fraction { top: known.column_total(month) * 100, bottom: known.sold[month] }
     if rate.bottom == 0 { "–" } else { "{rate.rounded()}%" }
@@ -161,76 +161,6 @@ test "on every date, each figure and mark in the triangle is the plain model's" 
       expect numbers(tab, ".triangle {place}") == [it.count]
     }
   }
-}
-
-// The top row's cells and total, if older months have any returns in the last six.
-fn expected_earlier(known: Model) -> List<Text> {
-  counts = known.recent().map(month => known.from_older(month))
-  if counts.sum() == 0 { return [] }
-  ["Earlier {counts[..4].map(count => "{count}").join(" ")} {counts.sum()}"]
-}
-
-test "on every date, the last six months are the plain model's, and their totals agree" {
-  set_time_limit(120s)
-  (tab, whole) = (open_with_sales(ragged), Company(ragged))
-  tab.click("Last six months")
-  for viewed in 0..18 {
-    tab.type("Date of the books", "{viewed}")
-    known = Model(whole, viewed)
-    (coming, recent) = (known.coming(), known.recent())
-    heads = List.filled_by(10, i => {
-      name = model.name_of(recent[0] + i)
-      "{name[..3]} ’{name[name.size - 2..]}"
-    })
-
-    expect tab.texts(css(".triangle .month")) == heads
-    expect tab.texts(css(".triangle tbody tr"))
-      == expected_earlier(known) + List.filled_by(
-        6,
-        i => Text("{heads[i]} {expected_row(known, coming, recent[0] + i)}".trim()),
-      )
-    expect tab.texts(css(".triangle tfoot tr")) == expected_margins(known, coming, recent)
-
-    total = recent.sum(month => known.column_total(month))
-    for figures in [".cell", "td.total", ".totals td"] {
-      expect numbers(tab, ".triangle {figures}").sum() == total
-    }
-
-    expect tab.texts(css(".agreement"))
-      == ["Rows total {total.with_commas()}. Columns total {total.with_commas()}."]
-    expect tab.texts(css(".agreement-to-come")).first() == model.total_of(coming).map(count => {
-      "Still to come: rows total {count.with_commas()}. Columns total {count.with_commas()}."
-    })
-
-    worst = recent
-      .filter(month => known.sold[month] > 0)
-      .max_by(month => F64(known.column_total(month)) / F64(known.sold[month]))
-    expect panel_headings(tab) == headings_for(model.name_of(worst else viewed))
-
-    // Each figure is under its own month.
-    for i, month in recent {
-      expect numbers(tab, ".triangle .cell:nth-child({i + 2})").sum() == known.column_total(month)
-      expect numbers(tab, ".totals td:nth-child({i + 2})") == [known.column_total(month)]
-    }
-
-    for month in viewed + 1..recent[0] + 10 {
-      expect numbers(tab, ".triangle .coming:nth-child({month - recent[0] + 2})")
-        == coming.filter(it => it.returned == month).map(it => it.count)
-    }
-  }
-}
-
-test "the switch changes no panel, forecast or check, and turning it off restores the triangle" {
-  tab = open_tab("/")
-  tab.click("Bought in August 2027")
-  (chapter, beside) = (css("#ledger"), css(".panels, #ledger > :not(.spread)"))
-  (whole, others) = (tab.texts(chapter), tab.texts(beside))
-  expect others.join("").contains("223 of the 4,200 sold in May")
-  expect others.join("").contains("How last month's forecast did")
-  tab.click("Last six months")
-  expect tab.texts(beside) == others and tab.texts(chapter) != whole
-  tab.click("Last six months")
-  expect tab.texts(chapter) == whole
 }
 
 fn division(returns: Int, sales: Int) -> Text {

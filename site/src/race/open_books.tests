@@ -9,7 +9,7 @@ with test_tabs
 
 const may = 10
 
-fn open_on_bad_may(fault: Str) -> BrowserTab {
+pub fn open_on_bad_may(fault: Str) -> BrowserTab {
   tab = open_tab("/")
   tab.click("Spoil May")
   tab.click(fault)
@@ -115,49 +115,4 @@ test "a single return \"was\" bought in the bad month" {
   choose(tab, "#race", "Sent back in May 2027")
   expect tab.texts(css("#race .down li")) == ["1 of the 50 sold in January"]
   expect tab.texts(css("#race .down .moral")) == ["1 of these was bought in the bad month."]
-}
-
-const race_switch = css("#race [role=switch]")
-
-test "the race has its own switch, which stays on while its books are hidden" {
-  tab = open_with_sales(relaunch)
-  tab.click("Spoil September")
-  tab.type("Date of the race", "17")
-  tab.click("Open the books")
-  expect not tab.is_checked(race_switch)
-  lanes = tab.texts(css("#race .track, #result"))
-  tab.click(race_switch)
-  expect tab.name_of(css(".spoiled button")) == "Bought in September 2027, the bad month"
-  expect numbers(tab, ".spoiled .cell") == [182, 341, 301, 538]
-  expect numbers(tab, ".spoiled .coming") == [40]
-  expect tab.texts(css("#race .agreement, #race .agreement-to-come")) == [
-    "Rows total 2,455. Columns total 2,455.",
-    "Still to come: rows total 634. Columns total 634.",
-  ]
-  expect tab.texts(css("#race .track, #result")) == lanes
-  expect tab.count(css("#ledger .triangle .month")) == 22
-
-  tab.click("Open the books")
-  tab.click("Open the books")
-  expect tab.is_checked(race_switch) and tab.count(css("#race .triangle .month")) == 10
-  tab.reload()
-  tab.click(css("#ledger [role=switch]"))
-  tab.click("Open the books")
-  expect not tab.is_checked(race_switch) and tab.count(css("#race .triangle .month")) == 22
-}
-
-test "the last six months follow Replay, until the bad month is one of the earlier ones" {
-  tab = open_on_bad_may("Hard foam")
-  tab.click(race_switch)
-  tab.click("Replay")
-  heads = css("#race .triangle .month")
-  expect tab.texts(heads).first() == "Nov ’26" and tab.texts(heads).last() == "Aug ’27"
-  wait(800ms)
-  expect tab.texts(heads).first() == "Dec ’26" and tab.count(css(".spoiled")) == 1
-  wait(10s)
-  expect tab.texts(heads).first() == "Jul ’27" and tab.count(css(".spoiled")) == 0
-  expect panel_headings(tab, chapter: "#race") == headings_for("August 2027")
-  expect tab.has_text(css("#race .down .moral"), "were bought in the bad month")
-  total = numbers(tab, "#race .triangle .cell").sum().with_commas()
-  expect tab.texts(css("#race .agreement")) == ["Rows total {total}. Columns total {total}."]
 }
