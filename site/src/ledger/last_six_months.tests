@@ -6,7 +6,7 @@ import ../helpers {
 import ../race/open_books { open_on_bad_may }
 import ../rules/company { Company }
 import ../rules/model { Model }
-import ./ledger { expected_margins, expected_row }
+import ./grid { expected_margins, expected_row }
 
 with test_tabs
 

@@ -1,7 +1,5 @@
 import test_tabs { BrowserTab, css, open_tab }
-import ../helpers {
-  expect_sales_marked, names, open_at_card, open_with_sales, ragged, scroll_to_card,
-}
+import ../helpers { expect_sales_marked, names, open_at_card, open_with_sales, ragged, scroll_to_card }
 import ../rules/company { Company }
 import ../rules/model { Model }
 
