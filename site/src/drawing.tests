@@ -1,7 +1,10 @@
 // Drawing the sales and the prediction, and scrolling without changing either. A coasting page and
 // the middle button are tried by test/scrolling.mjs.
 import test_tabs { BrowserTab, css, open_tab, wait }
-import ./helpers { choose_shape, draw, draw_ramp, expect_sales, hand_keys, names, open_at_card, open_in_window, opening, pad, ramp, sales_shown, scroll_to_card, shapes_pressed }
+import ./helpers {
+  choose_shape, draw, draw_ramp, expect_sales, hand_keys, names, open_at_card, open_in_window,
+  opening, pad, ramp, sales_shown, scroll_to_card, shapes_pressed,
+}
 import ./rules/company { Plan }
 
 with test_tabs

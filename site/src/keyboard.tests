@@ -1,6 +1,9 @@
 // A reader who has no mouse.
 import test_tabs { BoundingBox, BrowserTab, css, open_tab, wait }
-import ./helpers { choose_shape, focused, go_on_to, go_onward, hand_keys, open_in_window, pad, sales_shown, scroll_to_card }
+import ./helpers {
+  choose_shape, focused, go_on_to, go_onward, hand_keys, open_in_window, pad, sales_shown,
+  scroll_to_card,
+}
 
 with test_tabs
 

@@ -1,7 +1,10 @@
 // What the address and the tab keep of the reader's drawings through a reload.
 import random
 import test_tabs { BrowserTab, css, open_blank_tab, open_tab, wait }
-import ./helpers { choose_shape, draw, names, open_at_card, sales_shown, scroll_to_card, shapes_pressed, sketched_address }
+import ./helpers {
+  choose_shape, draw, names, open_at_card, sales_shown, scroll_to_card, shapes_pressed,
+  sketched_address,
+}
 
 with test_tabs
 

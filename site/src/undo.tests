@@ -1,7 +1,10 @@
 // Back and Forward, which undo and redo one drawing of the sales.
 import random
 import test_tabs { BrowserTab, css, open_tab, wait }
-import ./helpers { choose_shape, draw, draw_ramp, expect_sales, focused, go_on_to, hand_keys, open_at_card, opening, pad, ramp, sales_shown, scroll_to_card, shapes_pressed, sketched_address }
+import ./helpers {
+  choose_shape, draw, draw_ramp, expect_sales, focused, go_on_to, hand_keys, open_at_card, opening,
+  pad, ramp, sales_shown, scroll_to_card, shapes_pressed, sketched_address,
+}
 import ./rules/company { Plan }
 import ./rules/shapes { Shape }
 

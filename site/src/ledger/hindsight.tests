@@ -1,4 +1,3 @@
-// The figures here are the owner's.
 import test_tabs { css, open_tab }
 import ../helpers { check_rows, only_june, open_with_sales, ragged }
 import ../rules/company { Company }

@@ -1,4 +1,3 @@
-// The figures here were worked out by a separate model of the same company.
 import test_tabs { BrowserTab, css, open_tab }
 import ../helpers { draw, only_june, open_at_card, open_with_sales, ragged, scroll_to_card }
 import ../rules/company { Company }

@@ -1,6 +1,8 @@
-// The forecasts here are the owner's figures.
 import test_tabs { BrowserTab, css, open_tab, wait }
-import ../helpers { check_rows, forecast_cells, headings_for, numbers, only_june, open_with_sales, panel_headings, relaunch }
+import ../helpers {
+  check_rows, forecast_cells, headings_for, numbers, only_june, open_with_sales, panel_headings,
+  relaunch,
+}
 
 with test_tabs
 

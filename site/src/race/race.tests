@@ -1,6 +1,7 @@
-// The figures here were worked out by a separate model of the same company.
 import test_tabs { BoundingBox, BrowserTab, css, open_tab, wait }
-import ../helpers { draw, expect_sales_marked, names, open_with_sales, ragged, scroll_to_card, with_another_future }
+import ../helpers {
+  draw, expect_sales_marked, names, open_with_sales, ragged, scroll_to_card, with_another_future,
+}
 import ../rules/company { BadMonth, Company }
 import ../rules/model { Model }
 import ../rules/quality { Fault, Quality }

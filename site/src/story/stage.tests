@@ -1,5 +1,10 @@
-import test_tabs { BoundingBox, BrowserTab, css, open_blank_tab, open_tab, wait }
-import ../helpers { draw_ramp, expect_sales, follow_link_to_card, open_in_window, pad, ramp }
+// What the stage's figures and charts show. How they fit a window is in layout.tests.
+import test_tabs { BrowserTab, css, open_tab }
+import ../helpers {
+  expect_sales_marked, names, open_at_card, open_with_sales, ragged, scroll_to_card,
+}
+import ../rules/company { Company }
+import ../rules/model { Model }
 
 with test_tabs
 
@@ -18,128 +23,103 @@ test "July and August are complete, and the four months since are marked incompl
   expect tab.is_visible(css(`#stage [aria-label="September 2026: 590, incomplete"]`))
 }
 
-test "a phone on its side has room to draw sales" {
-  tab = open_in_window(844, 390, address: "/#step-sales")
-  wait(2s)
-  expect tab.bounding_box("Sales in 2027").height >= 60.0
+test "September's pile is traced back to the buyers of May to September" {
+  tab = open_at_card("14")
+  expect tab.texts(css("#stage dd")) == ["459", "2,100", "21.9%"]
+  expect tab.name_of(css(".pile.latest")) == "September 2027: 459 sent back"
+  expect tab.count(css(".pile")) == 15
+  expect tab.texts(css(".arrivals .count")) == ["15", "216", "105", "86", "37"]
+  expect tab.texts(css("#step-14 .account")) == [
+    "2,100 were sold, and 459 came back. 422 of those were bought in earlier months, including 216 in June.",
+  ]
 }
 
-test "in a window of any shape, each step's charts can be read and drawn on beside its card" {
-  set_time_limit(240s)
-  (width, height) = each(
-    (320, 460),
-    (320, 568),
-    (390, 750),
-    (568, 320),
-    (667, 375),
-    (844, 390),
-    (932, 430),
-    (800, 540),
-    (800, 550),
-    (768, 1024),
-    (1280, 400),
-    (1920, 1080),
-  )
-  tab = open_in_window(width, height, address: "/#step-sales")
-  for step in ["sales", "guess", "14", "play"] {
-    if step != "sales" { follow_link_to_card(tab, step) }
-    wait(2s)
-    expect tab.count(css("#step-{step}.current")) == 1
-    for plot in tab.bounding_boxes(css("#stage .plot")) {
-      expect plot.height >= 20.0 and plot.y >= 0.0 and plot.y + plot.height <= F64(height)
-    }
-
-    if step is "sales" | "guess" { expect tab.bounding_box(pad).height >= 60.0 }
-    expect not tab.bounding_box(css("#stage")).overlaps(tab.bounding_box(css(".current .words")))
-    expect not tab.overflows_horizontally(css("html, #stage"))
-  }
+// How far up its plot the top of something is, as a value on a scale that ends at `top`.
+fn value_drawn(tab: BrowserTab, figure: Str, selector: Str, top: F64) -> F64 {
+  (plot, shape) =
+    (tab.bounding_box(css("{figure} .plot")), tab.bounding_box(css("{figure} {selector}")))
+  (1.0 - (shape.y - plot.y) / plot.height) * top
 }
 
-fn expect_tall_and_in_view(tab: BrowserTab, chart: Str, width: Int, height: Int) {
-  box = tab.bounding_box(css("#stage {chart}"))
-  expect box.height >= 50.0
-  expect box.x >= 0.0 and box.x + box.width <= F64(width)
-  expect box.y >= 0.0 and box.y + box.height <= F64(height)
+test "bars, piles and lines are drawn at their values, in their month's column" {
+  tab = open_at_card("verdict")
+  june = `[aria-label^="June 2027"]`
+  expect value_drawn(tab, "#stage .sales", june, 5000.0).is_near(4100.0, 40.0)
+  expect value_drawn(tab, "#stage .returns", june, 1300.0).is_near(534.0, 10.0)
+  expect value_drawn(tab, "#stage .rates", ".truth", 30.0).is_near(14.0, 0.3)
+
+  // June is the twelfth column of 18, and 13.02% is 56.6% of the way down from 30%.
+  expect (tab.attribute(css("#stage .headline path"), "d") else "").contains("L63.89 56.59")
+  middles = tab.bounding_boxes(css("#stage {june}")).map(box => box.x + box.width / 2.0)
+  label = tab.bounding_box(css("#stage .axis > :nth-child(12)"))
+  expect middles.size == 3 and middles.all(x => x.is_near(label.x + label.width / 2.0, 1.0))
 }
 
-test "zoomed far in, the reader can draw her sales and her prediction, and see August's headline" {
-  set_time_limit(240s)
-  (width, height) = each((480, 235), (455, 210), (533, 290), (320, 210))
-  tab = open_in_window(width, height)
-  tab.set_reduced_motion(true)
-  follow_link_to_card(tab, "sales")
-  expect_tall_and_in_view(tab, ".pad", width, height)
-  draw_ramp(tab)
-  expect_sales(tab, ramp)
-  follow_link_to_card(tab, "guess")
-  expect_tall_and_in_view(tab, ".pad", width, height)
-  draw_ramp(tab)
-  expect tab.name_of(css(".prediction .dot.last")) == "You predicted 27% for December"
-  follow_link_to_card(tab, "13")
-  expect_tall_and_in_view(tab, ".rates .plot", width, height)
-}
-
-test "a phone keeps all three charts, either way up" {
+test "at every month's card, the stage has the plain model's figures and incomplete months" {
   set_time_limit(120s)
-  (width, height) = each((390, 664), (844, 390))
-  tab = open_in_window(width, height)
-  tab.set_reduced_motion(true)
-  for step in ["past", "sales", "guess", "13", "verdict", "play"] {
-    follow_link_to_card(tab, step)
-    expect tab.bounding_boxes(css("#stage .plot")).size == 3
+  (tab, whole) = (open_with_sales(ragged), Company(ragged))
+  for month in 6..18 {
+    scroll_to_card(tab, "{month}")
+    known = Model(whole, month)
+    (returned, sold) = (known.column_total(month), known.sold[month])
+    headline = model.percent(returned, sold)
+    expect tab.texts(css("#stage dd"))
+      == [returned.with_commas(), sold.with_commas(), headline else "none"]
+    expect tab.texts(css(".step.current h3")) == [headline else "No rate"]
+    expect tab.has_text(
+      css(".step.current .account"),
+      ", and {if returned == 0 { "none" } else { "{returned}" }} came back.",
+    )
+    expect_sales_marked(tab, "#stage", known)
+    expect tab.count(css(".pile")) == month + 1
+    expect tab.count(css("#stage .headline .dot")) == known.sold.count(it => it > 0)
+    expect tab.texts(css(".arrivals .count"))
+      == known.months()
+        .map(bought => known.cell(bought, month))
+        .filter(it => it > 0)
+        .map(it => "{it}")
+  }
+
+  year = Model(whole, 17)
+  expect names(tab, "#stage .pile")
+    == year.months().map(month => "{model.name_of(month)}: {year.column_total(month)} sent back")
+}
+
+const slump: company.Plan = [2200, 2900, 3600, 4100, 4200, 4100, 2500, 1500, 1000, 800, 800, 800]
+
+fn rate_ticks(tab: BrowserTab) -> Text { tab.texts(css("#stage .rates .gridline span")).join(" ") }
+
+test "the headline chart's top rises as a slump is revealed, and is 30% again for predicting" {
+  set_time_limit(120s)
+  tab = open_with_sales(slump)
+  (usual, raised) = ("0% 10% 20% 30%", "0% 20% 40%")
+  for (step, ticks) in [
+    ("guess", usual),
+    ("12", usual),
+    ("13", raised),
+    ("14", raised),
+    ("17", raised),
+    ("guess", usual),
+  ] {
+    scroll_to_card(tab, step)
+    expect rate_ticks(tab) == ticks and tab.count(css("#stage .dot.beyond")) == 0
   }
 }
 
-const labels = "#stage :is(.date, dt, dd, figcaption > *, .gridline span, .axis span, .axis small, .count, .dot span, .truth b, .hint)"
-
-// Boxes that only touch can overlap by a rounding error.
-fn shrunk(box: BoundingBox) -> BoundingBox {
-  BoundingBox { x: box.x + 0.2, y: box.y + 0.2, width: box.width - 0.4, height: box.height - 0.4 }
-}
-
-fn expect_labels_apart(tab: BrowserTab) {
-  (stage, boxes) = (tab.bounding_box(css("#stage")), tab.bounding_boxes(css(labels)).map(shrunk))
-  for i, box in boxes {
-    expect box.y >= stage.y and box.y + box.height <= stage.y + stage.height
-    expect boxes[..i].filter(other => other.overlaps(box)) == []
-  }
-}
-
-// The card's first two lines are clear of the stage, and so are its last two after scrolling on.
-fn expect_readable(tab: BrowserTab, step: Str, height: Int) {
-  words = css("#step-{step}.current .words")
-  (stage, start) = (tab.bounding_box(css("#stage")), tab.bounding_box(words))
-  expect not start.overlaps(stage) and 0.0 <= start.y <= F64(height) - 45.0
-  hidden = start.y + start.height - F64(height)
-  if hidden <= 0.0 { return }
-  tab.scroll_by(css("#stage .date"), 0.0, hidden.ceil())
-  wait(100ms)
-  end = tab.bounding_box(words)
-  expect end.y + end.height <= F64(height) + 1.0
-  expect not BoundingBox { ..end, y: end.y + end.height - 45.0, height: 45.0 }.overlaps(stage)
-}
-
-test "from 320 by 210 up, each card can be read, its chart is 50 high, and no labels overlap" {
-  set_time_limit(900s)
-
-  // The layout changes between 543 and 544 across, and at 897.
-  width = each(320, 543, 544, 897)
-  tab = open_in_window(width, 800)
-  tab.set_reduced_motion(true)
-
-  // These have three-figure counts side by side, and headlines at all heights of their chart.
-  tab.visit("/?sales=5000-5000-5000-5000-5000-2500-2500-2000-1300-100-0-50")
+test "the headlines, the prediction and the true rate are all drawn on the raised scale" {
+  tab = open_with_sales(slump)
   tab.click("It stays at 8%")
-  for height in [210, 240, 265, 296, 353, 400, 436, 545] {
-    tab.resize(width, height)
-    for step in ["past", "sales", "guess", "6", "10", "11", "13", "14", "15", "verdict", "play"] {
-      follow_link_to_card(tab, step)
-      chart = if step is "sales" | "play" { ".sales .plot" } else { ".rates .plot" }
-      expect_tall_and_in_view(tab, chart, width, height)
-      expect tab.bounding_boxes(css("#stage .axis")).size == 1
-      expect_labels_apart(tab)
-      expect not tab.overflows_horizontally(css("html, #stage, .current .words"))
-      expect_readable(tab, step, height)
-    }
-  }
+  scroll_to_card(tab, "verdict")
+
+  // September's 37.4% is 6.5% of the way down from 40%, and 8% is 80% of the way.
+  expect (tab.attribute(css("#stage .headline path"), "d") else "").contains("L80.56 6.50")
+  expect (tab.attribute(css("#stage .prediction path"), "d") else "").contains("L80.56 80.00")
+  expect (tab.attribute(css(".prediction .dot.last"), "style") else "").contains("bottom: 20%")
+  expect value_drawn(tab, "#stage .rates", ".truth", 40.0).is_near(14.0, 0.4)
+}
+
+test "a headline of over 100% is an arrowhead at the top of the chart" {
+  tab = open_with_sales(List.filled(11, 2000) + [50])
+  scroll_to_card(tab, "17")
+  expect rate_ticks(tab) == "0% 50% 100%" and tab.count(css("#stage .dot.beyond")) == 1
 }
