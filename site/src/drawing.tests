@@ -23,6 +23,8 @@ fn kept(tab: BrowserTab) -> (Text, Text?, Text?) {
   (tab.address(), tab.stored(:session, "sketch"), tab.stored(:session, "prediction"))
 }
 
+fn spoken_value(tab: BrowserTab) -> Text? { tab.attribute(pad, "aria-valuetext") }
+
 // The mouse.
 
 test "a quick stroke sets every month that it crosses, and the story follows it" {
@@ -61,7 +63,7 @@ test "a touch that's interrupted keeps what was drawn, and isn't joined to the n
   tab.finger_move(pad, 0.8, 80.0)
   tab.cancel_touch()
   tab.point_at(pad, 5.5, 80.0)
-  expect tab.attribute(pad, "aria-valuetext") == "June: 4,100"
+  expect spoken_value(tab) == "June: 4,100"
   draw(tab, [(2, 40.0)])
   expect sales_shown(tab)[..4] == ["1,000", "2,900", "2,000", "4,100"]
 }
@@ -195,16 +197,37 @@ test "the arrow keys draw too" {
   tab = open_at_card("sales")
   for key in ["left", "up", "right", "pagedown", "down"] { tab.press_in(pad, key) }
   expect sales_shown(tab)[..3] == ["2,250", "2,350", "3,600"]
-  expect tab.attribute(pad, "aria-valuetext") == "February: 2,350"
+  expect spoken_value(tab) == "February: 2,350"
 }
 
 test "the keys stop at December, and at 0 and 5,000" {
   tab = open_at_card("sales")
   for _ in 0..7 { tab.press_in(pad, "pageup") }
-  expect tab.attribute(pad, "aria-valuetext") == "January: 5,000"
+  expect spoken_value(tab) == "January: 5,000"
   for _ in 0..12 { tab.press_in(pad, "right") }
   for _ in 0..4 { tab.press_in(pad, "pagedown") }
-  expect tab.attribute(pad, "aria-valuetext") == "December: 0"
+  expect spoken_value(tab) == "December: 0"
+}
+
+test "the keys start a blank month of a prediction from 8%, stop at 0% and 30%, and ignore Ctrl" {
+  tab = open_tab("/")
+  hand_keys(tab, "guess")
+  expect spoken_value(tab) == "January: blank"
+  for (key, spoken) in [
+    ("ctrl+up", "January: blank"),
+    ("pageup", "January: 18%"),
+    ("pageup", "January: 28%"),
+    ("pageup", "January: 30%"),
+    ("right", "February: blank"),
+    ("pagedown", "February: 0%"),
+  ] {
+    tab.press(key)
+    expect spoken_value(tab) == spoken
+  }
+
+  expect tab.texts(css("#step-verdict .score")) == [
+    "Over 2 months, your prediction was off by 14.8 points on average. Your biggest miss was January, when you said 30% and it was 8.2%.",
+  ]
 }
 
 // Keys that are meant to scroll.
@@ -276,7 +299,7 @@ test "after any pointer on any chart, each scrolling key scrolls, and changes no
   }
 }
 
-// The shapes.
+// The shapes and the hints.
 
 test "trying a shape doesn't lose the reader's own sketch" {
   tab = open_at_card("sales")
@@ -286,4 +309,26 @@ test "trying a shape doesn't lose the reader's own sketch" {
   expect shapes_pressed(tab, "#step-sales") == ["Level off"]
   choose_shape(tab, "#step-sales", "My sketch")
   expect sales_shown(tab)[..2] == ["1,000", "2,900"]
+}
+
+test "the sales chart has its hint until it's drawn on, whichever shape is chosen" {
+  tab = open_at_card("sales")
+  hint = css("#stage .sales .hint")
+  expect tab.texts(hint) == ["✎ Draw here"]
+  choose_shape(tab, "#step-sales", "Level off")
+  expect tab.texts(hint) == ["✎ Draw here"]
+  draw(tab, [(0, 20.0)])
+  expect sales_shown(tab)[0] == "1,000" and tab.count(hint) == 0
+  choose_shape(tab, "#step-sales", "Level off")
+  expect tab.count(pad) == 1 and tab.count(hint) == 0
+}
+
+test "the prediction's chart has its hint whenever it's blank" {
+  tab = open_at_card("guess")
+  hint = css("#stage .rates .hint")
+  expect tab.texts(hint) == ["✎ Draw here"]
+  tab.click("It stays at 8%")
+  expect tab.count(pad) == 1 and tab.count(hint) == 0
+  tab.click("Rub it out")
+  expect tab.texts(hint) == ["✎ Draw here"]
 }

@@ -216,3 +216,13 @@ test "keys pressed after Back are a new drawing, though the chart has kept them"
     expect_sales(tab, earlier)
   }
 }
+
+test "a shape or a key that changes nothing makes no sketch, and no step for Back" {
+  tab = open_at_card("sales")
+  for _ in 0..2 { choose_shape(tab, "#step-sales", "Keep climbing") }
+  hand_keys(tab, "sales")
+  for key in List.filled(11, "right") + ["up"] { tab.press(key) }
+  expect tab.attribute(pad, "aria-valuetext") == "December: 5,000" and tab.count("My sketch") == 0
+  tab.back()
+  expect_sales(tab, opening)
+}

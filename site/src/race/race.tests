@@ -1,6 +1,7 @@
 import test_tabs { BoundingBox, BrowserTab, css, open_tab, wait }
 import ../helpers {
-  draw, expect_sales_marked, names, open_with_sales, ragged, scroll_to_card, with_another_future,
+  draw, expect_sales_marked, headings_for, names, open_with_sales, panel_headings, ragged,
+  scroll_to_card, with_another_future,
 }
 import ../rules/company { BadMonth, Company }
 import ../rules/model { Model }
@@ -83,6 +84,32 @@ test "weak springs stay hidden until May, and a milder fault slips past the head
   tab.type("Share of the bad month that comes back", "20")
   expect tab.texts(css("#lane-finished .dot span")) == ["20.0%"]
   expect outcomes(tab)[0] == "Rang, but would have anyway"
+}
+
+test "another fault or share changes the readings, and leaves the date alone" {
+  tab = open_tab("/")
+  tab.click("Spoil May")
+  tab.type("Date of the race", "12")
+  captions = css(".lane figcaption b")
+  expect tab.texts(captions)
+    == ["The headline: 22.8%", "Finished trials: 14.0%", "The forecast: 34.9%"]
+  tab.click("Weak springs")
+  expect tab.texts(captions)
+    == ["The headline: 25.9%", "Finished trials: 14.0%", "The forecast: 26.0%"]
+  tab.type("Share of the bad month that comes back", "40")
+  expect tab.texts(captions)
+    == ["The headline: 28.0%", "Finished trials: 14.0%", "The forecast: 28.9%"]
+  wait(2s)
+  expect date(tab) == "July 31, 2027"
+}
+
+test "a headline that's off its lane is an arrowhead, with the rate that the triangle gives" {
+  tab = open_with_sales(List.filled(11, 2000) + [500])
+  expect tab.texts(css("#lane-headline .dot.beyond")) == ["51.6%"]
+  expect outcomes(tab)[0] == "1 false alarm"
+  expect panel_headings(tab) == headings_for("December 2027")
+  expect tab.texts(css(".down .division")) == ["258 ÷ 500 = 51.6%"]
+  expect tab.texts(css(".headlines .in-column")) == ["52%"]
 }
 
 test "a late fault in December isn't noticed by anyone" {

@@ -70,6 +70,20 @@ test "a phone keeps all three charts, either way up" {
   }
 }
 
+test "a short window leaves out the piles, and then all but the card's own chart" {
+  set_time_limit(120s)
+  (height, card, charts) = each(
+    (300, "13", "Mattresses sold, Mattresses sent back, Headline return rate"),
+    (280, "13", "Mattresses sold, Headline return rate"),
+    (230, "13", "Headline return rate"),
+    (230, "play", "Mattresses sold"),
+  )
+  tab = open_in_window(640, height)
+  tab.set_reduced_motion(true)
+  follow_link_to_card(tab, card)
+  expect tab.texts(css("#stage figcaption b")).join(", ") == charts
+}
+
 const labels = "#stage :is(.date, dt, dd, figcaption > *, .gridline span, .axis span, .axis small, .count, .dot span, .truth b, .hint)"
 
 // Boxes that only touch can overlap by a rounding error.
