@@ -177,6 +177,6 @@ pub fn expect_sales_marked(tab: BrowserTab, chart: Str, known: Model) {
   })
 
   expect names(tab, "{chart} .sales-bar.striped") == incomplete
-  expect tab.count(css("{chart} .sales-bar.complete")) == known.viewed + 1 - incomplete.size
+  expect tab.count(css("{chart} .sales-bar.finished")) == known.viewed + 1 - incomplete.size
   expect tab.count(css("{chart} .sales-bar.planned")) == 17 - known.viewed
 }

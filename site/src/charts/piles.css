@@ -4,7 +4,7 @@
 }
 .pile.latest { opacity: 1; transform-origin: bottom }
 
-.arrivals { position: absolute; inset: 0; color: var(--returns); pointer-events: none }
+.routes { position: absolute; inset: 0; color: var(--returns); pointer-events: none }
 svg { position: absolute; inset: 0; width: 100%; height: 100%; overflow: visible }
 path { fill: none; stroke: currentColor; opacity: 0.28; vector-effect: non-scaling-stroke }
 

@@ -23,7 +23,7 @@ fn sources_of(books: Books, returned: Month) -> List<Source> {
 pub view Piles(books: Books) {
   <Plot top={top} ticks={[0, 500]}>
     for month in 0..=books.month { <Pile books={books} month={month}/> }
-    <Arrivals key={books.month} books={books}/>
+    <Routes key={books.month} books={books}/>
   </Plot>
 }
 
@@ -42,12 +42,12 @@ view Pile(books: Books, month: Month) {
   ></div>
 }
 
-view Arrivals(books: Books) {
+view Routes(books: Books) {
   live sources = sources_of(books, books.month)
   live landing = 100.0 - plot.height_of(F64(books.returned_in(books.month)), top)
 
   <div
-    class="arrivals"
+    class="routes"
     aria-hidden="true"
     style.--start="{route_start}%"
     style.--to="{plot.middle_of(books.month)}%"

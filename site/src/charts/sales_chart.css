@@ -1,5 +1,5 @@
 .sales-bar { position: absolute; bottom: 0; width: 4.4%; translate: -50%; border-radius: 4px 4px 0 0; color: var(--sales) }
-.complete { background: currentColor }
+.finished { background: currentColor }
 .incomplete { box-shadow: inset 0 0 0 1px currentColor }
 .planned {
   background: color-mix(in srgb, currentColor 10%, transparent);

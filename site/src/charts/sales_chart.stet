@@ -5,11 +5,16 @@ import ../rules/company { Plan }
 import ./plot { Plot }
 
 // A month's bar is an outline until it has happened, and then striped until its trials are over.
-type Status = planned | incomplete | complete
+// A month with no sales has no trials to wait for, so its bar counts as finished.
+table Status | spoken: Str {
+  planned    | "planned"
+  incomplete | "incomplete"
+  finished   | "complete"
+}
 
 fn status_of(books: Books, month: calendar.Month) -> Status {
   cohort = books.cohorts.get(month) else return :planned
-  if cohort.is_incomplete(books.today()) { :incomplete } else { :complete }
+  if cohort.is_incomplete(books.today()) { :incomplete } else { :finished }
 }
 
 pub view SalesChart(plan: Plan, books: Books, children: view()) {
@@ -21,7 +26,7 @@ pub view SalesChart(plan: Plan, books: Books, children: view()) {
         class="sales-bar {status.name}"
         class.striped={status == :incomplete}
         role="img"
-        aria-label="{calendar.name_and_year(month)}: {sold.with_commas()}, {status.name}"
+        aria-label="{calendar.name_and_year(month)}: {sold.with_commas()}, {status.spoken}"
         style.left="{plot.middle_of(month)}%"
         style.height="{plot.height_of(F64(sold), max_sales)}%"
       ></div>

@@ -87,8 +87,8 @@ pub proof fn each_month_is_listed_once(books: Books, month: Month) {
     == if books.cohorts[month].sold > 0 { 1 } else { 0 }
 }
 
-// A month that the books call complete already has every return that it will ever get.
-pub proof fn complete_months_are_final(company: Company, viewed: Month, month: Month) {
+// A month that's finished, or sold nothing, already has every return that it will ever get.
+pub proof fn finished_months_are_final(company: Company, viewed: Month, month: Month) {
   require month <= viewed
 
   spec books = Books(company, viewed)
@@ -99,8 +99,9 @@ pub proof fn complete_months_are_final(company: Company, viewed: Month, month: M
   claim every it in books.finished() { it.returns == company.cohorts[it.month].returns }
 }
 
-// So the books of any later date call it complete too, and have the very same returns for it.
-pub proof fn complete_months_stay_complete(
+// So the books of any later date don't call it incomplete either, and have the very same returns
+// for it.
+pub proof fn finished_months_stay_finished(
   company: Company,
   viewed: Month,
   later: Month,

@@ -128,7 +128,7 @@ pub fn Cohort.is_incomplete(self, today: Int) -> Bool {
     sale_day(@month, @sold, sale) + calendar.trial_nights > today
   }
 
-  // A month that's called complete never gets another return.
+  // A month that isn't incomplete never gets another return.
   claim if not result {
     every it in @returns { it.day <= today }
   }

@@ -15,9 +15,9 @@ test "the page opens on December 2026, whose headline is 130 returns over 1,620 
   expect tab.count(css("#stage .headline .dot")) == 6
 }
 
-test "July and August are complete, and the four months since are marked incomplete" {
+test "July and August are finished, and the four months since are marked incomplete" {
   tab = open_tab("/")
-  expect tab.count(css("#stage .sales-bar.complete")) == 2
+  expect tab.count(css("#stage .sales-bar.finished")) == 2
   expect tab.count(css("#stage .sales-bar.striped")) == 4
   expect tab.is_visible(css(`#stage [aria-label="August 2026: 420, complete"]`))
   expect tab.is_visible(css(`#stage [aria-label="September 2026: 590, incomplete"]`))
@@ -28,7 +28,7 @@ test "September's pile is traced back to the buyers of May to September" {
   expect tab.texts(css("#stage dd")) == ["459", "2,100", "21.9%"]
   expect tab.name_of(css(".pile.latest")) == "September 2027: 459 sent back"
   expect tab.count(css(".pile")) == 15
-  expect tab.texts(css(".arrivals .count")) == ["15", "216", "105", "86", "37"]
+  expect tab.texts(css(".routes .count")) == ["15", "216", "105", "86", "37"]
   expect tab.texts(css("#step-14 .account")) == [
     "2,100 were sold, and 459 came back. 422 of those were bought in earlier months, including 216 in June.",
   ]
@@ -73,7 +73,7 @@ test "at every month's card, the stage has the plain model's figures and incompl
     expect_sales_marked(tab, "#stage", known)
     expect tab.count(css(".pile")) == month + 1
     expect tab.count(css("#stage .headline .dot")) == known.sold.count(it => it > 0)
-    expect tab.texts(css(".arrivals .count"))
+    expect tab.texts(css(".routes .count"))
       == known.months()
         .map(bought => known.cell(bought, month))
         .filter(it => it > 0)

@@ -8,7 +8,7 @@ test "scrolling moves the stage through the year, and back again" {
   expect tab.texts(css("#stage .date")) == ["March 31, 2027"]
   expect tab.texts(css(".step.current .kicker")) == ["March 2027 · Champagne"]
   expect tab.count(css("#stage .headline .dot")) == 9
-  expect tab.count(css("#stage .sales-bar.complete")) == 5
+  expect tab.count(css("#stage .sales-bar.finished")) == 5
   expect tab.count(css("#stage .sales-bar.planned")) == 9
 
   scroll_to_card(tab, "6")
