@@ -51,16 +51,16 @@ test "on every date, it expects what the triangle on the screen had a month earl
   tab.type("Date of the books", "0")
   for viewed in 1..18 {
     known = Model(whole, viewed)
-    var lines = List<Text>()
+    var expected = List<Text>()
     for bought in 0..viewed {
       for shown in tab.texts(css("tr:nth-child({bought + 1}) .coming:nth-child({viewed + 2})")) {
-        lines.push("{model.name_of(bought)} {shown} {known.cell(bought, viewed)}")
+        expected.push("{model.name_of(bought)} {shown} {known.cell(bought, viewed)}")
       }
     }
 
     tab.type("Date of the books", "{viewed}")
-    expect lines.size == model.check(whole, viewed).size
-    expect lines == check_rows(tab, "#ledger")
+    expect expected.size == model.check(whole, viewed).size
+    expect expected == check_rows(tab, "#ledger")
       .filter(row => not row.starts_with("Total"))
       .map(row => "{row.cut_last(' ').0}")
   }

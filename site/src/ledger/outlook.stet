@@ -4,7 +4,6 @@ import extra/data_table
 import ../rules/books { Books }
 import ../rules/calendar { trial_nights }
 import ../rules/forecast { Experience, Forecast }
-import ../rules/rate { Rate }
 
 pub view Outlook(books: Books) {
   live experience = Experience.of(books)
@@ -73,17 +72,17 @@ view Timing(experience: Experience, months: Int) {
   </figure>
 }
 
-data Line { bought: Text, sold: Int, returned: Int, usual: Int, to_come: Int, rate: Text }
-Line is fields.Fields
+data ForecastRow { bought: Text, sold: Int, returned: Int, usual: Int, to_come: Int, rate: Text }
+ForecastRow is fields.Fields
 
-fn line_for(it: Forecast) -> Line {
-  Line {
+fn row_for(it: Forecast) -> ForecastRow {
+  ForecastRow {
     bought: calendar.name_and_year(it.month),
     sold: it.sold,
     returned: it.returned,
     usual: it.usual,
     to_come: it.to_come,
-    rate: Rate.of(it.returned + it.to_come, it.sold)?.label() else "",
+    rate: it.rate()?.label() else "",
   }
 }
 
@@ -98,17 +97,17 @@ view ForecastTable(forecasts: List<Forecast>) {
     data_table.column("to_come", "Still to come", sortable: false),
     data_table.column("rate", "Forecast rate", sortable: false, numeric: true),
   ]
-  live table = data_table.table(forecasts.map(line_for), line => line.bought, @columns)
+  live table = data_table.table(forecasts.map(row_for), row => row.bought, @columns)
 
   <div id="forecasts" class="sheet">
     <data_table.Table table={@table} label="Forecasts for the incomplete months">
-      view cell(line, field) {
+      view cell(row, field) {
         match field {
-          "bought" => <div>{line.bought}<Progress line={line}/></div>
-          "sold" => "{line.sold.with_commas()}"
-          "returned" => <b class="returns-ink">{line.returned}</b>
-          "to_come" => <b class="forecast-ink">{line.to_come}</b>
-          else => "{@table.cell_text(line, field)}"
+          "bought" => <div>{row.bought}<Progress row={row}/></div>
+          "sold" => "{row.sold.with_commas()}"
+          "returned" => <b class="returns-ink">{row.returned}</b>
+          "to_come" => <b class="forecast-ink">{row.to_come}</b>
+          else => "{@table.cell_text(row, field)}"
         }
       }
     </data_table.Table>
@@ -121,9 +120,9 @@ view ForecastTable(forecasts: List<Forecast>) {
 }
 
 // How much of the forecast has already happened.
-view Progress(line: Line) {
+view Progress(row: ForecastRow) {
   <div class="progress" aria-hidden="true">
-    <i class="back" style.flex-grow={line.returned}></i>
-    <i class="striped forecast-ink" style.flex-grow={line.to_come}></i>
+    <i class="back" style.flex-grow={row.returned}></i>
+    <i class="striped forecast-ink" style.flex-grow={row.to_come}></i>
   </div>
 }

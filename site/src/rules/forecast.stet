@@ -4,6 +4,7 @@ import ./books { Books }
 import ./calendar { Month, trial_nights }
 import ./cohort { Cohort, Sales, max_sales }
 import ./company { Company }
+import ./rate { Rate }
 
 // What the finished months teach: of `sold` mattresses, `back_by_night[n]` were back by night n.
 pub type Experience { pub readonly sold: Int, pub readonly back_by_night: List<Int> }
@@ -98,6 +99,9 @@ fn Experience.share_by(self, today: Int, month: Month) -> F64 {
 pub data Forecast { month: Month, sold: Sales, returned: Int, usual: Int, to_come: Int }
   // It never takes back a return, or expects more mattresses than are left in people's homes.
   where returned >= 0 and to_come >= 0 and returned + to_come <= sold
+
+// The rate that the month is expected to finish with.
+pub fn Forecast.rate(self) -> Rate? { Rate.of(@returned + @to_come, @sold) }
 
 // A month's pace is judged as if this many more returns had come right on time. Otherwise one
 // early return in a small month would double its forecast.

@@ -58,7 +58,7 @@ fn worst_forecast(books: Books) -> Rate? {
     }
   }
 
-  rates = forecast.forecasts(books).filter_map(it => Rate.of(it.returned + it.to_come, it.sold))
+  rates = forecast.forecasts(books).filter_map(it => it.rate())
   worst = try rates.max_by(it => it.rank())
   prove every it in rates { it.returns * worst.sales <= worst.returns * it.sales } by {
     rate.ranks_are_exact(it, worst)
