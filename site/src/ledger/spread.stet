@@ -52,8 +52,8 @@ pub view Spread(
           </div>
         }
         <b class="agreement">
-          "Rows total {@totals.0.with_commas()}. "
-          "Columns total {@totals.1.with_commas()}."
+          "Rows total {@totals.by_row.with_commas()}. "
+          "Columns total {@totals.by_column.with_commas()}."
         </b>
         if not @arrivals.rows.is_empty() {
           <b class="agreement-to-come forecast-ink">

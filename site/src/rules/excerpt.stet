@@ -63,24 +63,26 @@ proof fn columns_add_up(shown: Excerpt, triangle: Triangle, end: Int) {
   if end > shown.first { columns_add_up(shown, triangle, end - 1) }
 }
 
-// What the real returns' totals on screen come to, by row and by column.
-pub fn Excerpt.totals(self, triangle: Triangle) -> (Int, Int) {
+// What the real returns' totals on screen come to.
+pub data Totals { by_row: Int, by_column: Int }
+
+pub fn Excerpt.totals(self, triangle: Triangle) -> Totals {
   require @first < triangle.cells.size <= @last_row + 1
-  claim result.0 == @earlier(triangle).sum() + triangle.by_purchase_month[@first..].sum()
-  claim result.1 == triangle.by_return_month[@first..].sum()
+  claim result.by_row == @earlier(triangle).sum() + triangle.by_purchase_month[@first..].sum()
+  claim result.by_column == triangle.by_return_month[@first..].sum()
 
   // However many months are left out, the two agree exactly.
-  claim result.0 == result.1
+  claim result.by_row == result.by_column
 
   spec rows = triangle.cells[@first..]
   proof columns_add_up(self, triangle, triangle.cells.size)
   prove every row in rows { row[..@first].sum() == 0 }
   prove every row in rows { row[@first..triangle.cells.size].sum() == row.sum() }
   prove rows.sum(row => row.sum()) == triangle.by_purchase_month[@first..].sum()
-  (
-    @earlier(triangle).sum() + triangle.by_purchase_month[@first..].sum(),
-    triangle.by_return_month[@first..].sum(),
-  )
+  Totals {
+    by_row: @earlier(triangle).sum() + triangle.by_purchase_month[@first..].sum(),
+    by_column: triangle.by_return_month[@first..].sum(),
+  }
 }
 
 // Every forecast is on screen, so those on screen have the whole triangle's totals to come.

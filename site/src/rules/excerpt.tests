@@ -41,5 +41,5 @@ test "the older months' returns, and both totals, are the plain model's" (
   known = Model(whole, viewed)
   expect shown.earlier(counted) == known.recent().map(month => known.from_older(month))
   total = known.recent().sum(month => known.column_total(month))
-  expect shown.totals(counted) == (total, total)
+  expect shown.totals(counted) == Totals { by_row: total, by_column: total }
 }
