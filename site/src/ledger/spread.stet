@@ -5,6 +5,7 @@ import ../rules/calendar { Month, ReturnMonth }
 import ../rules/excerpt { Excerpt }
 import ../rules/triangle { Triangle }
 import ./grid { Grid }
+import ./grid_rows { EarlierRow }
 import ./panels { Across, Down, Expected }
 
 pub view Spread(
@@ -17,6 +18,7 @@ pub view Spread(
   live arrivals = Arrivals(books)
   live shown = Excerpt(books.month, @is_recent_only)
   live chosen = @shown.chosen(books, @triangle, @arrivals, @picked)
+  live earlier = EarlierRow.of(@shown, @triangle)
   live totals = @shown.totals(@triangle)
 
   <div class="spread">
@@ -35,6 +37,7 @@ pub view Spread(
         triangle={@triangle}
         arrivals={@arrivals}
         shown={@shown}
+        earlier={@earlier}
         bad_month={bad_month}
         chosen={@chosen}
         on.choose={@picked = value}
@@ -46,7 +49,7 @@ pub view Spread(
           <span><i class="swatch dashed forecast-ink"></i><i>"Forecasts"</i></span>
           <span><i class="swatch striped sales-ink"></i>"Trials still running"</span>
         </div>
-        if @shown.earlier(@triangle).sum() > 0 {
+        if @earlier is not none {
           <div class="key">
             <span>"“Earlier” is what came back in these months from older sales."</span>
           </div>
