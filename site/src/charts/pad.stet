@@ -1,17 +1,16 @@
 // A surface over the months of 2027, to draw on with a pointer or the arrow keys. It isn't a stop
 // for Tab, and drawing doesn't focus it, so whoever draws it also has to offer a way to.
 import browser
-import ../rules/calendar { FutureMonth, first_future_month, last_month }
+import ../rules/calendar { FutureMonth, first_future_month }
 import ../rules/stroke { Mark, Scale }
+import ./pad_input { Effect, Pen }
 import ./plot
 
-// A press of this button can start a scroll, so the pad can't cancel it, and is focused by it.
-pub const middle_button = 1
+const middle_button = 1
 
-// Only the pointer that began a stroke can go on with it. A finger or a stylus may be there to
-// scroll, so until that's known it draws nothing, and has the place in the window where it
-// `landed`.
-data Pen { pointer: Int, at: Mark, landed: (F64, F64)? = none }
+// The pad cancels a press so as not to be focused by it. But the middle button can start a scroll,
+// so its press is left alone.
+pub fn is_focused_by(press: PointerEvent) -> Bool { press.button == middle_button }
 
 // `values` has one entry for each month of 2027, and the keys start a blank one at `start`.
 // `on.begin` comes before each drawing, which is a stroke, or the keys pressed until it loses them.
@@ -26,7 +25,7 @@ pub view Pad(
   on.draw: List<Mark>,
   ...div,
 ) {
-  var pen: Pen? = none
+  var pen = Pen.lifted
   var month: FutureMonth = first_future_month
   live value = values[@month - first_future_month]
   live value_text = if @value is some(known) { "{known.with_commas()}{unit}" } else { "blank" }
@@ -35,72 +34,20 @@ pub view Pad(
     scale.mark_at(event.x / event.width, 1.0 - event.y / event.height)
   }
 
-  fn begin_stroke(pointer: Int, mark: Mark) {
-    @pen = Pen { pointer, at: mark }
-    on.begin()
-    on.draw([mark])
-  }
-
-  fn put_down(event: PointerEvent) {
-    if event.button != 0 { return }
-    mark = mark_under(event)
-    @month = mark.month
-    if event.touch or event.pen {
-      @pen = Pen { pointer: event.id, at: mark, landed: (event.client_x, event.client_y) }
-    } else {
-      begin_stroke(event.id, mark)
-    }
-  }
-
-  fn move(event: PointerEvent) {
-    mark = mark_under(event)
-    if @pen is some(held) {
-      if held.pointer != event.id { return }
-      if held.landed is some((x, y)) {
-        match stroke.gesture_of(event.client_x - x, event.client_y - y) {
-          :tap => return
-          :stroke => begin_stroke(event.id, held.at)
-          :scroll => return let_go(event)
-        }
+  fn carry_out(effects: [Effect]) {
+    for effect in effects {
+      match effect {
+        :move_cursor(to) => @month = to
+        :begin_stroke => on.begin()
+        :draw(marks) => on.draw(marks)
       }
-
-      if held.at == mark { return }
-      on.draw(scale.line(held.at, mark))
-      @pen = Pen { pointer: event.id, at: mark }
     }
-
-    @month = mark.month
-  }
-
-  fn lift(event: PointerEvent) {
-    if @pen is some(held) and held.pointer == event.id and held.landed is not none {
-      begin_stroke(event.id, held.at)
-    }
-
-    let_go(event)
-  }
-
-  fn let_go(event: PointerEvent) {
-    if @pen?.pointer == event.id { @pen = none }
-  }
-
-  fn nudge(steps: Int) {
-    moved = (@value else start) + steps * scale.step
-    on.draw([Mark { month: @month, value: moved.clamp(0, scale.top) }])
   }
 
   fn press(event: KeyEvent) {
-    if event.alt or event.ctrl or event.meta { return }
-    match event.key {
-      "ArrowLeft" => @month = max(@month - 1, first_future_month)
-      "ArrowRight" => @month = min(@month + 1, last_month)
-      "ArrowUp" => nudge(1)
-      "ArrowDown" => nudge(-1)
-      "PageUp" => nudge(10)
-      "PageDown" => nudge(-10)
-      else => return
-    }
-
+    cursor = Mark { month: @month, value: @value else start }
+    effect = pad_input.key_effect(event, cursor, scale) else return
+    carry_out([effect])
     event.prevent_default()
   }
 
@@ -117,16 +64,16 @@ pub view Pad(
       aria-valuemax={scale.top}
       aria-valuenow={@value else start}
       aria-valuetext="{calendar.name(@month)}: {@value_text}"
-      on.mousedown={if event.button != middle_button { event.prevent_default() }}
-      on.pointerdown={put_down(event)}
-      on.pointermove={move(event)}
-      on.pointerup={lift(event)}
-      on.pointercancel={let_go(event)}
+      on.mousedown={if not is_focused_by(event) { event.prevent_default() }}
+      on.pointerdown={carry_out(@pen.put_down(event, mark_under(event)))}
+      on.pointermove={carry_out(@pen.move(event, mark_under(event), scale))}
+      on.pointerup={carry_out(@pen.lift(event))}
+      on.pointercancel={@pen.let_go(event)}
       // A touch that can't be canceled has landed on a page that's still coasting, to stop it.
-      on.touchstart={if browser.event_of(event.handle)?.cancelable == false { @pen = none }}
+      on.touchstart={if browser.event_of(event.handle)?.cancelable == false { @pen = :lifted }}
       // The browser judges a finger's direction for itself, and mustn't scroll with one that's
       // drawing.
-      on.touchmove={if @pen is some(held) and held.landed is none { event.prevent_default() }}
+      on.touchmove={if @pen is :drawing(_, _) { event.prevent_default() }}
       on.focus={on.begin()}
       on.keydown={press(event)}
     >

@@ -33,10 +33,11 @@ pub action give_to_chart(step: Step) {
 }
 
 // Takes the keys from a chart, or from whatever else had them, so that they scroll the page.
-pub action give_to_stage(button: Int) {
+pub action give_to_stage(press: PointerEvent) {
   restart if running
 
-  if button == pad.middle_button { _ = await Window.next_frame() }
+  // The browser focuses the pad after this event, so the stage has to wait to take the keys back.
+  if pad.is_focused_by(press) { _ = await Window.next_frame() }
   document.element(".pinned").focus(prevent_scroll: true)
 }
 

@@ -19,7 +19,7 @@ pub view Story() {
       role="group"
       aria-label="Charts"
       tabindex="-1"
-      on.pointerdown={focus.give_to_stage(event.button)}
+      on.pointerdown={focus.give_to_stage(event)}
       on.keydown={focus.leave_stage(event)}
     >
       <Stage step={steps.current}/>
