@@ -11,7 +11,7 @@ pub view SalesPad() {
     scale={sketch.sales_scale}
     values={sketch.plan.map(sold => some(Int(sold)))}
     hint={if sketch.own_plan is none { "✎ Draw here" } else { "" }}
-    on.begin={sketch.begin_drawing()}
+    on.begin={sketch.close_undo_step()}
     on.draw={sketch.draw_sales(value)}
   />
 }

@@ -50,31 +50,34 @@ task follow_address {
   if not Shape.all.any(shape => shape.plan() == @plan) { @saved_sketch.set(@plan) }
 }
 
-// Back undoes one drawing, so its first change is a step and the others replace that step. The
-// router's named steps won't do, since they end whenever a pointer is pressed anywhere.
-var has_drawing_stepped = false
+// Back undoes one drawing. So its first change opens a step in the history, and its other changes
+// replace that step until it's closed. The router's named steps won't do, since they end whenever a
+// pointer is pressed anywhere.
+var is_undo_step_open = false
 
-pub fn begin_drawing() { @has_drawing_stepped = false }
+// Whatever is drawn next will be undone by itself.
+pub fn close_undo_step() { @is_undo_step_open = false }
 
-fn change_plan(changed: Plan) {
-  if changed == @plan { return }
-  address: Href = "?sales={link.write(changed)}"
-  is_continued = @has_drawing_stepped and router.arrival != :back_forward
-  if is_continued { router.replace(address) } else { router.step(address) }
-  @has_drawing_stepped = true
-}
+fn address_of(sales: Plan) -> Href { "?sales={link.write(sales)}" }
 
 pub fn draw_sales(marks: [Mark]) {
   var drawn = @plan
   for mark in marks { drawn[mark.month - first_future_month] = mark.value }
-  change_plan(drawn)
+  if drawn == @plan { return }
+
+  // After Back or Forward, a change is a new drawing.
+  if @is_undo_step_open and router.arrival != :back_forward {
+    router.replace(address_of(drawn))
+  } else {
+    router.step(address_of(drawn))
+    @is_undo_step_open = true
+  }
 }
 
-// A shape is a drawing by itself, even if it's chosen in the middle of a stroke.
-pub fn use_plan(plan: Plan) {
-  begin_drawing()
-  change_plan(plan)
-  begin_drawing()
+// A whole plan is a step by itself, even if it's chosen in the middle of a stroke.
+pub fn use_plan(chosen: Plan) {
+  close_undo_step()
+  if chosen != @plan { router.step(address_of(chosen)) }
 }
 
 pub fn draw_prediction(marks: [Mark]) {
