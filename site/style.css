@@ -31,7 +31,6 @@ h1, h2, h3 { font-family: var(--font-heading); text-wrap: balance }
 .sales-ink { color: var(--sales) }
 .returns-ink { color: var(--returns) }
 .guess-ink { color: var(--guess) }
-.finished-ink { color: var(--finished) }
 .forecast-ink { color: var(--forecast) }
 .bad-ink { color: var(--bad) }
 

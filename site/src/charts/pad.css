@@ -28,10 +28,12 @@
 }
 .pad:focus-visible ~ .keys { display: grid }
 
-@media (max-width: 56rem), (max-height: 34rem) {
+/* story/story.css says when the stage is compact. */
+@container compact-stage (min-width: 0) {
   .keys { padding: 0.1em 0.25em; font-size: 0.66rem; line-height: 1.15 }
 }
 
+/* Where 2026 is too narrow for it, it covers the scale's labels too. */
 @media (width < 24rem), (max-height: 34rem) and (max-width: 44rem) {
   .keys { left: -2.6rem }
 }

@@ -31,9 +31,8 @@ figure.tall { flex: 8 }
 .returns figcaption { position: absolute; top: 0.5rem; right: 0 }
 .returns .on-left { right: auto; left: 0 }
 
-.spare-axis { display: none }
-
-@media (max-width: 56rem), (max-height: 34rem) {
+/* story.css says what the layouts are, and when the stage is compact. */
+@container compact-stage (min-width: 0) {
   #stage { gap: 0.3rem; padding: 0.5rem 1.1rem 0.6rem 0.3rem; border-width: 0 0 1px; border-radius: 0 }
   .returns { margin: 0 0 0.15rem }
   .date, dd { font-size: 1rem }
@@ -59,7 +58,11 @@ figure.tall { flex: 8 }
   .date { font-size: 0.85rem }
   dt { line-height: 1.1 }
   figure:not(.subject) { display: none }
-  .spare-axis { display: block }
+}
+
+/* Otherwise the sales chart always shows, and its months serve for all. */
+@container stage (height >= 15rem) {
+  .rates :global(.axis) { display: none }
 }
 
 /* The prediction's dots are rings, since a theme's colors may be much alike. */

@@ -23,13 +23,13 @@ pub view Stage(step: Step) {
 
   <div id="stage" class="sheet">
     <Figures books={@books}/>
-    <figure class="sales" class.subject={step is :sales | :play} class.tall={step == :sales}>
+    <figure class="sales" class.subject={step.subject() == :sales} class.tall={step == :sales}>
       <figcaption>
         <b class="sales-ink">"Mattresses sold"</b>
         <span><i class="swatch striped sales-ink"></i>"Incomplete: trials still running"</span>
       </figcaption>
       <SalesChart plan={sketch.plan} books={@books}>
-        if step is :sales | :play { <SalesPad/> }
+        if step.subject() == :sales { <SalesPad/> }
       </SalesChart>
       <MonthAxis current={@month}/>
     </figure>
@@ -78,7 +78,7 @@ view Rates(step: Step) {
   live drawn = sketch.prediction.guess
   live shows_prediction = step == :guess or (step != :play and not sketch.is_prediction_stale)
 
-  <figure class="rates" class.subject={step is not :sales | :play} class.tall={step == :guess}>
+  <figure class="rates" class.subject={step.subject() == :rates} class.tall={step == :guess}>
     <figcaption>
       <b class="returns-ink">"Headline return rate"</b>
       if @shows_prediction and @drawn != guess.blank {
@@ -112,7 +112,8 @@ view Rates(step: Step) {
         />
       }
     </Plot>
-    <div class="spare-axis"><MonthAxis current={@month}/></div>
+    // The charts share the sales chart's months, so these show only when that chart is left out.
+    <MonthAxis current={@month}/>
   </figure>
 }
 

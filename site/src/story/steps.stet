@@ -28,6 +28,14 @@ pub fn Step.viewed(self) -> Month {
   }
 }
 
+pub type Subject = sales | rates
+
+// The chart that a card is about, which is the last to be left out of a short window.
+pub table Step.subject(self) -> Subject {
+  :sales or :play => :sales
+  else            => :rates
+}
+
 pub var current = Step.past
 
 // A step takes over when its top passes the line that the style sheet has placed.

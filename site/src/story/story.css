@@ -1,3 +1,14 @@
+/* The story has three layouts, and this sheet alone chooses among them, by the window's size.
+
+   Roomy     Over 56rem wide and over 34rem high. The stage is beside the cards.
+   Short     At most 34rem high, and at least 34rem wide, like a phone on its side. The stage is
+             beside the cards, and has all of the window's height.
+   Stacked   Any other window, like an upright phone. The stage is on top, and the cards slide under it.
+
+   The last two are compact, with smaller type and margins. In any layout, a stage that's too short
+   for three charts leaves some out. That goes by the stage's own height, so it's in stage.css. */
+
+/* Roomy, and whatever the other layouts don't change. */
 .story {
   --line: 55svh;
   display: grid; grid-template-columns: minmax(19rem, 24rem) minmax(0, 1fr); gap: 3rem;
@@ -34,13 +45,15 @@ blockquote small { display: block; font-size: 0.72rem; color: var(--soft-ink) }
 .ruth { background: #cfd2f7 }
 .otis { background: #f3df9b }
 
+/* Compact. The stage gets a second name, which stage.css and pad.css ask for in place of this query. */
 @media (max-width: 56rem), (max-height: 34rem) {
+  .pinned { container-name: stage compact-stage }
   .words { gap: 0.55rem; font-size: 0.95rem; line-height: 1.45 }
   h2 { font-size: 1.4rem }
   h3 { font-size: 2.2rem }
 }
 
-/* A short screen, such as a phone on its side, gives the stage all of its height. */
+/* Short. */
 @media (max-height: 34rem) and (min-width: 34rem) {
   .story { grid-template-columns: minmax(12rem, 1fr) minmax(0, 2fr); gap: 1rem; padding: 0 0 0 1rem }
   .pinned { padding: 0 }
@@ -49,7 +62,7 @@ blockquote small { display: block; font-size: 0.72rem; color: var(--soft-ink) }
   .to-chart { height: auto; min-height: 1.75rem; white-space: normal }
 }
 
-/* On any other narrow screen the stage is on top, and the cards slide under it. */
+/* Stacked. */
 @media (max-width: 56rem) and (height > 34rem), (width < 34rem) {
   :root { --stage: clamp(56svh, 19rem, 68svh) }
   .story { --line: 80svh; display: block; padding: 0 }

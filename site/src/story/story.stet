@@ -42,10 +42,10 @@ view Card(step: Step, children: view(), ...article) {
 }
 
 // Tab goes on from this button when it leaves the chart, so it comes after the card's others.
-view ToChart(step: Step, subject: Str) {
+view ToChart(step: Step, drawing: Str) {
   <div>
     <button class="to-chart small" on.click={focus.give_to_chart(step)}>
-      "Draw {subject} with the arrow keys"
+      "Draw {drawing} with the arrow keys"
     </button>
   </div>
 }
@@ -86,7 +86,7 @@ view SalesCard() {
       ", or start from one of these. Nothing grows by 40% a month for long."
     </p>
     <Shapes/>
-    <ToChart step={:sales} subject="sales"/>
+    <ToChart step={:sales} drawing="sales"/>
   </Card>
 }
 
@@ -117,7 +117,7 @@ view GuessCard() {
       <p class="guess-ink">{verdict.on_stale(sketch.prediction)}</p>
       <BringSalesBack step={:guess}/>
     }
-    <ToChart step={:guess} subject="a prediction"/>
+    <ToChart step={:guess} drawing="a prediction"/>
     <p class="muted">"Then keep scrolling, and the mattresses will start to come home."</p>
   </Card>
 }
@@ -172,6 +172,6 @@ view PlayCard() {
       " follow. Climbing hides returns, a slump magnifies them, and a long flat stretch tells the truth."
     </p>
     <Shapes/>
-    <ToChart step={:play} subject="new sales"/>
+    <ToChart step={:play} drawing="new sales"/>
   </Card>
 }
